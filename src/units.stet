@@ -7,3 +7,11 @@ pub type Hundredths = Decimal(2)
 
 pub type Celsius = Tenths where 0 <= it <= air.max_temperature
 pub type Percent = Tenths where 0 <= it <= 100
+pub type Watts = Int where 0 <= it <= 1_000_000
+
+// Airflows are in litres a second, which names shorten to lps.
+pub type Airflow = Int where 1 <= it <= 100_000
+
+pub fn to_tenths(value: F64) -> Tenths {
+  Tenths.units((value * 10.0).round().to_int() else panic("the inputs' ranges keep results finite"))
+}

@@ -1,0 +1,77 @@
+// What the engineer enters. README.md describes each field.
+import json { Json }
+import unicode
+import ./coil { Coil }
+import ./comfort { Comfort }
+import ./units { Airflow, Celsius, Hundredths, Percent, Tenths, Watts }
+
+pub data School is Json {
+  outdoor: Outdoor,
+  pupil: Pupil,
+  comfort: Comfort = Comfort {},
+  coil: Coil,
+  plant: Plant = Plant {},
+  rooms: Rooms,
+}
+
+pub data Outdoor is Json { temperature_c: Celsius, humidity_percent: OutdoorHumidity }
+
+// Air with no moisture at all has no dew point to report.
+pub type OutdoorHumidity = Percent where it > 0, "must be above 0"
+
+// What each pupil needs and gives off.
+pub data Pupil is Json {
+  fresh_air_lps: PerPupil,
+  heat_w: PerPupil = 60,
+  moisture_g_per_h: PerPupil = 55,
+}
+
+pub type PerPupil = Tenths where 0 <= it <= 1000
+
+pub data Plant is Json {
+  chiller_cop: ChillerCop = 5,  // the heat removed for each unit of electricity
+  fan_w_per_lps: FanPower = 1.2,
+  hours_per_day: Hours = 8,
+}
+
+pub type ChillerCop = Hundredths where 1 <= it <= 20
+pub type FanPower = Hundredths where 0 <= it <= 10
+pub type Hours = Tenths where 0 <= it <= 24
+
+pub data Room is Json {
+  name: Name,
+  pupils: Pupils,
+  max_airflow_lps: Airflow,
+  heat_w: Watts = 0,  // from the sun, lights and equipment
+  walls_w_per_k: Conductance = 0,
+  leak_lps: ExtraAir = 0,  // outdoor air that gets in without crossing the coil
+  extra_fresh_air_lps: ExtraAir = 0,
+  max_reheat_w: Watts? = none,  // none is a reheater of any size
+}
+
+pub type Pupils = Int where 0 <= it <= 10_000
+pub type Conductance = Int where 0 <= it <= 100_000
+pub type ExtraAir = Tenths where 0 <= it <= 100_000
+
+pub type Name = Text where is_name(it), "must be printable, and not blank"
+pub type Rooms = List<Room> where not it.is_empty(), "must have at least one room"
+
+fn is_name(name: Str) -> Bool {
+  not unicode.trim(name).is_empty() and not name.chars.any(c => c.is_unsafe_to_print())
+}
+
+pub type RepeatedName { name: Text }
+
+pub RepeatedName is Shown {
+  fn text(self) -> Text { "two rooms are named {@name}" }
+}
+
+pub fn read(source: [u8]) -> School {
+  school = json.decode_strict<School>(source)
+  var names = Set<Text>()
+  for room in school.rooms {
+    if not names.add(unicode.name_key(room.name)) { fail RepeatedName { name: room.name } }
+  }
+
+  school
+}

@@ -1,6 +1,7 @@
 // What the engineer enters. README.md describes each field.
 import json { Json }
 import unicode
+import ./air { Air }
 import ./coil { Coil }
 import ./comfort { Comfort }
 import ./units { Airflow, Celsius, Hundredths, Percent, Tenths, Watts }
@@ -15,6 +16,10 @@ pub data School is Json {
 }
 
 pub data Outdoor is Json { temperature_c: Celsius, humidity_percent: OutdoorHumidity }
+
+pub fn Outdoor.air(self) -> Air {
+  Air.at_humidity(F64(@temperature_c), F64(@humidity_percent) / 100.0)
+}
 
 // Air with no moisture at all has no dew point to report.
 pub type OutdoorHumidity = Percent where it > 0, "must be above 0"

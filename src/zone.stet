@@ -1,0 +1,91 @@
+// One room's balance of heat and moisture, with its reheater and its damper. Its air is well mixed.
+import ./air { Air, Settled, kg_per_litre, latent_heat, specific_heat }
+import ./comfort { Comfort, Reading }
+import ./school { Room, School }
+import ./units { Airflow, Watts }
+
+// What a room gains before it's given any supply air.
+pub type Zone {
+  comfort: Comfort,
+  max_reheat_w: Watts?,
+  indoor_heat_w: F64,
+  indoor_water_kg_per_s: F64,
+  walls_w_per_k: F64,
+  leak_kg_per_s: F64,
+  outdoor: Air,
+}
+
+pub fn Zone.new(site: School, room: Room) -> Zone {
+  pupils = F64(room.pupils)
+  Zone {
+    comfort: site.comfort,
+    max_reheat_w: room.max_reheat_w,
+    indoor_heat_w: F64(room.heat_w) + pupils * F64(site.pupil.heat_w),
+    indoor_water_kg_per_s: pupils * F64(site.pupil.moisture_g_per_h) / 1000.0 / 3600.0,
+    walls_w_per_k: F64(room.walls_w_per_k),
+    leak_kg_per_s: F64(room.leak_lps) * kg_per_litre,
+    outdoor: site.outdoor.air(),
+  }
+}
+
+// The state that a room settles in. Water condenses in it only if its air is saturated.
+pub data Condition { air: Air, reheat_w: F64, condensed_kg_per_s: F64 }
+
+// The reheater gives the least heat that makes the room neither cold nor damp, but it never heats
+// the room past the top of its range.
+pub fn Zone.condition(self, supply: Air, airflow: Airflow) -> Condition {
+  supply_kg_per_s = F64(airflow) * kg_per_litre
+  kg_per_s = supply_kg_per_s + @leak_kg_per_s
+  water_kg_per_s = @indoor_water_kg_per_s
+    + supply_kg_per_s * supply.moisture()
+    + @leak_kg_per_s * @outdoor.moisture()
+  moisture = water_kg_per_s / kg_per_s
+
+  outdoor_w_per_k = @walls_w_per_k + @leak_kg_per_s * specific_heat
+  w_per_k = supply_kg_per_s * specific_heat + outdoor_w_per_k
+  gain_w = @indoor_heat_w + outdoor_w_per_k * (@outdoor.temperature - supply.temperature)
+  unheated = supply.temperature + gain_w / w_per_k
+  warming = kg_per_s * latent_heat / w_per_k
+
+  wanted = @wanted_temperature(moisture)
+  from_condensing = warming * max(moisture - air.saturation_moisture(wanted), 0.0)
+  var reheat_w = max(w_per_k * (wanted - unheated - from_condensing), 0.0)
+  if @max_reheat_w is some(limit) { reheat_w = min(reheat_w, F64(limit)) }
+
+  Settled { air: state, condensed } = air.settle(unheated + reheat_w / w_per_k, moisture, warming)
+  Condition { air: state, reheat_w, condensed_kg_per_s: kg_per_s * condensed }
+}
+
+fn Zone.wanted_temperature(self, moisture: F64) -> F64 {
+  dry_enough = air.temperature_for_humidity(moisture, F64(@comfort.max_humidity_percent) / 100.0)
+  min(max(dry_enough, F64(@comfort.min_c)), F64(@comfort.max_c))
+}
+
+// A damper moves in steps of about 1% of its room's greatest airflow.
+const damper_steps = 100
+
+// Returns the airflow that brings the room nearest to its range on this supply, then with the least
+// reheating, and then with the least air. It tries every step, since more air can make a room
+// either drier or damper.
+pub fn Zone.best_airflow(self, supply: Air, least: Airflow, most: Airflow) -> Airflow {
+  require least <= most
+  claim least <= result <= most
+
+  step = most.ceil_div(damper_steps)
+  var airflow = least, best = least, best_cost = @cost(supply, least)
+  while airflow < most and best_cost != (0, 0.0) {
+    airflow = min(airflow + step, most)
+    cost = @cost(supply, airflow)
+    if cost < best_cost {
+      best = airflow
+      best_cost = cost
+    }
+  }
+
+  best
+}
+
+fn Zone.cost(self, supply: Air, airflow: Airflow) -> (Int, F64) {
+  condition = @condition(supply, airflow)
+  (@comfort.distance(Reading.of(condition.air)), condition.reheat_w)
+}

@@ -1,0 +1,115 @@
+// The loop that the air travels: from the rooms to the mixing box, through the coil and the fan,
+// and back to the rooms.
+import ./air { Air, Settled, kg_per_litre, specific_heat }
+import ./coil { Cooling, Exchanger }
+import ./fresh_air { Share }
+import ./roots
+import ./school { School }
+import ./units { Airflow, Celsius }
+import ./zone { Condition, Zone }
+
+// The supply temperature is measured as the air leaves the coil, before the fan warms it.
+pub data Setting { supply_c: Celsius, share: Share }
+
+// The air at each point of the loop. `rooms` is in the school's order.
+pub data State {
+  supply: Air,
+  rooms: List<Condition>,
+  returned: Air,
+  mixed: Settled,
+  cooling: Cooling,
+}
+
+// A way to run a school, and the steady state that it comes to.
+pub type Plan {
+  pub readonly site: read School,
+  pub readonly setting: Setting,
+  pub readonly airflows: List<Airflow>,
+  pub readonly state: State,
+}
+  claim are_allowed(@site, @setting.share, @airflows)
+  claim @state.rooms.size == @site.rooms.size and @state.cooling.rows.size == @site.coil.rows
+
+// Each room has an airflow that fits its duct and brings its fresh air.
+pub spec fn are_allowed(site: School, share: Share, airflows: [Airflow]) -> Bool {
+  airflows.size == site.rooms.size and every at, room in site.rooms {
+    airflows[at] <= room.max_airflow_lps
+      and fresh_air.is_enough(site.pupil, room, airflows[at], share)
+  }
+}
+
+// Finds the supply moisture that comes back unchanged from a trip around the loop. It fails with a
+// coil.Obstacle if the coil can't hold the supply temperature.
+pub fn balance(site: School, setting: Setting, airflows: [Airflow]) -> Plan {
+  proved require are_allowed(site, setting.share, airflows)
+  claim if succeeds { result.site == site and result.setting == setting }
+
+  target = F64(setting.supply_c)
+  exchanger = Exchanger(site.coil, F64(airflows.sum(airflow => Int(airflow))))
+  zones = site.rooms.map(room => Zone(site, room))
+  moisture = roots.find_zero(0.0, air.saturation_moisture(target), 1e-11, guess => {
+    guess - go_around(site, setting, airflows, zones, exchanger, guess).cooling.leaving.moisture()
+  })
+
+  state = go_around(site, setting, airflows, zones, exchanger, moisture)
+  if site.coil.obstacle(state.mixed.air, target, state.cooling) is some(obstacle) { fail obstacle }
+  if not state.cooling.leaving.moisture().is_near(moisture, 1e-7) {
+    panic("the loop closes if the coil reaches its target")
+  }
+
+  Plan { site, setting, airflows: copy airflows, state }
+}
+
+// Takes air that leaves the coil with this much moisture once around the loop.
+fn go_around(
+  site: School,
+  setting: Setting,
+  airflows: [Airflow],
+  zones: [Zone],
+  exchanger: Exchanger,
+  moisture: F64,
+) -> State {
+  // All of the fan's power ends up in the air.
+  fan_warming = F64(site.plant.fan_w_per_lps) / (kg_per_litre * specific_heat)
+  supply = air.settle(F64(setting.supply_c) + fan_warming, moisture).air
+  rooms = List.filled_by(zones.size, at => zones[at].condition(supply, airflows[at]))
+
+  var flow = 0.0, temperature_sum = 0.0, moisture_sum = 0.0
+  for at, room in rooms {
+    airflow = F64(airflows[at])
+    flow += airflow
+    temperature_sum += airflow * room.air.temperature
+    moisture_sum += airflow * room.air.moisture()
+  }
+
+  // Any fog in the return duct is carried on, and the mixing box drains what's left of it.
+  returned = air.settle(temperature_sum / flow, moisture_sum / flow).air
+  outdoor = site.outdoor.air()
+  fresh = F64(setting.share) / 100.0
+  mixed = air.settle(
+    fresh * outdoor.temperature + (1.0 - fresh) * temperature_sum / flow,
+    fresh * outdoor.moisture() + (1.0 - fresh) * moisture_sum / flow,
+  )
+
+  State {
+    supply,
+    rooms,
+    returned,
+    mixed,
+    cooling: exchanger.cool(mixed.air, F64(setting.supply_c)),
+  }
+}
+
+pub fn Plan.airflow(self) -> Int { @airflows.sum(airflow => Int(airflow)) }
+
+// Power, in W.
+pub fn Plan.cooling_w(self) -> F64 { @site.coil.heat_removed(@state.cooling) }
+pub fn Plan.chiller_w(self) -> F64 { @cooling_w() / F64(@site.plant.chiller_cop) }
+pub fn Plan.fan_w(self) -> F64 { F64(@airflow()) * F64(@site.plant.fan_w_per_lps) }
+pub fn Plan.reheat_w(self) -> F64 { @state.rooms.sum(room => room.reheat_w) }
+pub fn Plan.electricity_w(self) -> F64 { @chiller_w() + @fan_w() + @reheat_w() }
+
+// Water, in kg/s.
+pub fn Plan.coil_water(self) -> F64 { @state.cooling.rows.sum(row => row.drained()) }
+pub fn Plan.fog_water(self) -> F64 { F64(@airflow()) * kg_per_litre * @state.mixed.condensed }
+pub fn Plan.room_water(self) -> F64 { @state.rooms.sum(room => room.condensed_kg_per_s) }

@@ -18,6 +18,9 @@ pub data RoomLine {
 
 pub fn room_lines(plan: Plan) -> List<RoomLine> {
   claim result.size == plan.site.rooms.size
+  claim every at, room in plan.state.rooms {
+    result[at].reading == Reading.of(room.air) and result[at].airflow_lps == plan.airflows[at]
+  }
 
   // No room is shown with less fresh air than its pupils' allowance, or with more than it gets.
   claim every at, room in plan.site.rooms {

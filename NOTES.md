@@ -16,3 +16,21 @@
 4. Every room that misses its comfort range is listed once, and no other room is listed.
 5. No heat or water appears or vanishes: what enters the school leaves it.
 6. Of the plans that were tried, none is as comfortable as the reported one with less reheating.
+
+## Other rules
+- The supply temperature is the air's as it leaves the coil. The fan then warms it.
+- Only the outdoor share of a room's supply counts as fresh air. Leaks don't.
+- A room whose duct can't carry its fresh air, even with nothing but outdoor air, gets the whole
+  school refused.
+- An empty room still gets 1 L/s, and the supply always has at least 1% outdoor air.
+- Airflows are whole litres a second, tried in steps of about 1% of the room's greatest.
+- A room is judged by its readings as they're shown, to a tenth. The ends of the range are inside it.
+- In how near a room is to its range, 1 °C counts as much as 5 points of humidity.
+- Reheating is compared to the nearest watt. A tie goes to the plan that uses less electricity.
+- A reheater gives the least heat that makes its room neither cold nor damp, and never heats it past
+  the top of its range. Nothing adds moisture to a room that's too dry.
+- Moisture that air can't hold condenses, in the coil, the mixing box or a room, and is reported as
+  water.
+- If the best plan leaves a room above 60 °C, where the saturation formula isn't trusted, the school
+  is refused.
+- Room names have to differ by more than case or surrounding spaces. An unknown field is refused.

@@ -3,9 +3,9 @@
   "pupil": {"fresh_air_lps": 5},
   "coil": {"rows": 6, "face_area_m2": 1.2, "water_lps": 3},
   "rooms": [
-    {"name": "1A west", "pupils": 36, "max_airflow_lps": 900, "heat_w": 5200, "walls_w_per_k": 220, "leak_lps": 20},
-    {"name": "1B", "pupils": 40, "max_airflow_lps": 800, "heat_w": 1800, "walls_w_per_k": 150, "leak_lps": 20},
-    {"name": "1C shaded", "pupils": 40, "max_airflow_lps": 800, "heat_w": 300, "walls_w_per_k": 40, "leak_lps": 40},
-    {"name": "Music", "pupils": 24, "max_airflow_lps": 500, "heat_w": 200, "leak_lps": 35, "max_reheat_w": 0}
+    {"name": "1A west", "pupils": 36, "max_airflow_lps": 900, "heat_w": 5200, "walls_w_per_k": 220},
+    {"name": "1B", "pupils": 40, "max_airflow_lps": 800, "heat_w": 1800, "walls_w_per_k": 150},
+    {"name": "1C shaded", "pupils": 40, "max_airflow_lps": 800, "heat_w": 300, "leak_lps": 40},
+    {"name": "Music", "pupils": 24, "max_airflow_lps": 500, "heat_w": 200, "leak_lps": 35}
   ]
 }

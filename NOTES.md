@@ -31,6 +31,6 @@
   the top of its range. Nothing adds moisture to a room that's too dry.
 - Moisture that air can't hold condenses, in the coil, the mixing box or a room, and is reported as
   water.
-- If the best plan leaves a room above 60 °C, where the saturation formula isn't trusted, the school
-  is refused.
+- A plan that leaves a room above 60 °C, where the saturation formula isn't trusted, loses to any
+  plan that doesn't. If every plan that was tried does, the school is refused.
 - Room names have to differ by more than case or surrounding spaces. An unknown field is refused.

@@ -27,11 +27,18 @@ pub fn Grid.at_supply(supply_c: Celsius) -> Grid {
 fn every_share() -> List<Share> { List.filled_by(100, at => Share(at + 1)) }
 
 // Plans are compared by these fields in order, and lower is better.
-pub data Rank { rooms_missed: Int, distance: Int, reheat_w: F64, electricity_w: F64 }
+pub data Rank {
+  overheats: Bool,
+  rooms_missed: Int,
+  distance: Int,
+  reheat_w: F64,
+  electricity_w: F64,
+}
 
 pub fn Rank.of(plan: Plan) -> Rank {
   distances = plan.state.rooms.map(room => plan.site.comfort.distance(Reading.of(room.air)))
   Rank {
+    overheats: plan.state.rooms.any(room => room.overheats()),
     rooms_missed: distances.count(distance => distance > 0),
     distance: distances.sum(),
     reheat_w: plan.reheat_w().round(),  // A fraction of a watt shouldn't outweigh the chiller.
@@ -40,8 +47,8 @@ pub fn Rank.of(plan: Plan) -> Rank {
 }
 
 pub fn Rank.beats(self, other: Rank) -> Bool {
-  (@rooms_missed, @distance, @reheat_w, @electricity_w)
-    < (other.rooms_missed, other.distance, other.reheat_w, other.electricity_w)
+  (@overheats, @rooms_missed, @distance, @reheat_w, @electricity_w)
+    < (other.overheats, other.rooms_missed, other.distance, other.reheat_w, other.electricity_w)
 }
 
 // On a tie, the plan that came first stays.
@@ -72,9 +79,7 @@ pub fn best_plan(site: School, grid: Grid) -> Plan {
 
   plan = best else last_resort(site, grid)
   for at, room in plan.state.rooms {
-    if room.air.temperature > F64(air.max_temperature) {
-      fail Refusal.overheats(site.rooms[at].name)
-    }
+    if room.overheats() { fail Refusal.overheats(site.rooms[at].name) }
   }
 
   plan

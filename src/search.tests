@@ -1,6 +1,6 @@
 import ./coil { Coil }
 import ./samples { classroom, school_of }
-import ./school { Room }
+import ./school { Outdoor, Room }
 
 // A whole degree and ten points of share apart, to keep the tests quick.
 fn coarse_grid() -> Grid {
@@ -64,12 +64,27 @@ test "no one setting beats the search over all of them" {
 }
 
 test "comfort comes first, then reheating, then electricity" {
-  rank = Rank { rooms_missed: 1, distance: 5, reheat_w: 100.0, electricity_w: 1000.0 }
-  expect Rank { rooms_missed: 0, distance: 9, reheat_w: 900.0, electricity_w: 9000.0 }.beats(rank)
+  rank = Rank {
+    overheats: false,
+    rooms_missed: 1,
+    distance: 5,
+    reheat_w: 100.0,
+    electricity_w: 1000.0,
+  }
+
+  expect Rank {
+    ..rank,
+    rooms_missed: 0,
+    distance: 9,
+    reheat_w: 900.0,
+    electricity_w: 9000.0,
+  }.beats(rank)
+
   expect Rank { ..rank, distance: 4, reheat_w: 900.0, electricity_w: 9000.0 }.beats(rank)
   expect Rank { ..rank, reheat_w: 99.0, electricity_w: 9000.0 }.beats(rank)
   expect Rank { ..rank, electricity_w: 999.0 }.beats(rank)
   expect not rank.beats(rank)
+  expect rank.beats(Rank { ..rank, overheats: true, rooms_missed: 0 })
 }
 
 test "rooms with the same sun need no reheating" {
@@ -82,6 +97,17 @@ test "a room that can't be cooled doesn't cost the others their comfort" {
   site = school_of([classroom("Kiln", 25_000), classroom("1B", 2000)])
   plan = best_plan(site, coarse_grid())
   expect Rank.of(plan).rooms_missed == 1 and plan.state.rooms[0].air.temperature > 26.0
+}
+
+test "a school isn't refused for overheating if some plan avoids it" {
+  // The unheated room is only comfortable on a supply that takes the kiln past 60 °C.
+  site = School {
+    ..school_of([classroom("Kiln", 42_000), Room { ..classroom("Unheated", 0), max_reheat_w: 0 }]),
+    outdoor: Outdoor { temperature_c: 31, humidity_percent: 40 },
+  }
+
+  plan = best_plan(site, coarse_grid())
+  expect plan.state.rooms[0].air.temperature <= 60.0 and Rank.of(plan).rooms_missed == 2
 }
 
 test "a weak coil costs comfort, and not fresh air" {

@@ -31,6 +31,9 @@ pub fn Zone.new(site: School, room: Room) -> Zone {
 // The state that a room settles in. Water condenses in it only if its air is saturated.
 pub data Condition { air: Air, reheat_w: F64, condensed_kg_per_s: F64 }
 
+// Whether the room is too hot for the saturation formula to be trusted.
+pub fn Condition.overheats(self) -> Bool { @air.temperature > F64(air.max_temperature) }
+
 // The reheater gives the least heat that makes the room neither cold nor damp, but it never heats
 // the room past the top of its range.
 pub fn Zone.condition(self, supply: Air, airflow: Airflow) -> Condition {

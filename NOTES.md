@@ -24,6 +24,9 @@
   school refused.
 - An empty room still gets 1 L/s, and the supply always has at least 1% outdoor air.
 - Airflows are whole litres a second, tried in steps of about 1% of the room's greatest.
+- If the coil can't cool all the air that the rooms want, each gets its fresh air first. The rest
+  goes to keep rooms under 60 °C, then to the rooms that need least to be comfortable, and then
+  wherever a litre does the most good.
 - A room is judged by its readings as they're shown, to a tenth. The ends of the range are inside it.
 - In how near a room is to its range, 1 °C counts as much as 5 points of humidity.
 - Reheating is compared to the nearest watt. A tie goes to the plan that uses less electricity.

@@ -5,7 +5,7 @@ import ./coil { Cooling, Exchanger }
 import ./fresh_air { Share }
 import ./roots
 import ./school { School }
-import ./units { Airflow, Celsius }
+import ./units { Airflow, Celsius, total }
 import ./zone { Condition, Zone }
 
 // The supply temperature is measured as the air leaves the coil, before the fan warms it.
@@ -45,7 +45,7 @@ pub fn balance(site: School, setting: Setting, airflows: [Airflow]) -> Plan {
   claim if succeeds { result.site == site and result.setting == setting }
 
   target = F64(setting.supply_c)
-  exchanger = Exchanger(site.coil, F64(airflows.sum(airflow => Int(airflow))))
+  exchanger = Exchanger(site.coil, F64(total(airflows)))
   zones = site.rooms.map(room => Zone(site, room))
   moisture = roots.find_zero(0.0, air.saturation_moisture(target), 1e-11, guess => {
     guess - go_around(site, setting, airflows, zones, exchanger, guess).cooling.leaving.moisture()
@@ -100,7 +100,7 @@ fn go_around(
   }
 }
 
-pub fn Plan.airflow(self) -> Int { @airflows.sum(airflow => Int(airflow)) }
+pub fn Plan.airflow(self) -> Int { total(@airflows) }
 
 // Power, in W.
 pub fn Plan.cooling_w(self) -> F64 { @site.coil.heat_removed(@state.cooling) }

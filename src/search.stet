@@ -5,9 +5,10 @@ import ./circuit { Plan, Setting }
 import ./coil { Obstacle }
 import ./comfort { Reading }
 import ./fresh_air { Share }
+import ./rationing
 import ./school { School }
-import ./units { Airflow, Celsius, Tenths }
-import ./zone { Zone }
+import ./units { Airflow, Celsius, Tenths, total }
+import ./zone { Choices, Zone }
 
 // The settings to try: each of these supply temperatures with each of these shares.
 pub data Grid { supplies: List<Celsius>, shares: List<Share> }
@@ -89,11 +90,11 @@ pub fn best_plan(site: School, grid: Grid) -> Plan {
 // is the reason that the engineer is given.
 fn last_resort(site: School, grid: Grid) -> Plan {
   supply_c = grid.supplies.last() else panic("a grid has a supply temperature")
-  plan = best_at_setting(site, Setting { supply_c, share: 100 }) catch obstacle {
+  least =
+    least_airflows(site, 100) else panic("the ducts are big enough for nothing but outdoor air")
+  circuit.balance(site, Setting { supply_c, share: 100 }, least) catch obstacle {
     fail Refusal.no_setting(supply_c, obstacle)
   }
-
-  plan else panic("the ducts are big enough for nothing but outdoor air")
 }
 
 fn best_at_supply(site: School, supply_c: Celsius, shares: [Share]) -> Plan? {
@@ -101,8 +102,7 @@ fn best_at_supply(site: School, supply_c: Celsius, shares: [Share]) -> Plan? {
 
   var best: Plan? = none
   for share in shares {
-    found = best_at_setting(site, Setting { supply_c, share }) catch _obstacle { continue }
-    if found is some(plan) { keep_better(edit best, plan) }
+    for plan in plans_at(site, Setting { supply_c, share }) { keep_better(edit best, plan) }
   }
 
   best
@@ -112,28 +112,61 @@ fn best_at_supply(site: School, supply_c: Celsius, shares: [Share]) -> Plan? {
 // usually settles in two or three rounds, but it can also swing between two steps of a damper.
 const max_rounds = 6
 
-// Returns none if a duct is too small to bring its room's fresh air at this share. It fails if the
-// coil can't hold the supply temperature even with the least air.
-fn best_at_setting(site: School, setting: Setting) -> Plan? {
-  claim if succeeds and result is some(plan) { plan.site == site }
+// Returns the plans that are tried at one setting. There are none if a duct is too small to bring
+// its room's fresh air at this share, or the coil can't hold the supply temperature with the least
+// air.
+fn plans_at(site: School, setting: Setting) -> List<Plan> {
+  claim every plan in result { plan.site == site }
 
-  least = try least_airflows(site, setting.share)
-  var latest = circuit.balance(site, setting, least)
-  var best: Plan? = latest
-  var airflows = wanted_airflows(site, setting.share, least, latest.state.supply)
+  least = least_airflows(site, setting.share) else return []
+  var latest = circuit.balance(site, setting, least) catch _obstacle { return [] }
+  var plans: List<Plan> = [latest]
   for _ in 0..max_rounds {
-    if airflows == latest.airflows { break }
-    latest = circuit.balance(site, setting, airflows) catch _obstacle {
-      // The coil can't cope with all of that air, so the rooms get part of what they wanted.
-      airflows = halfway(latest.airflows, airflows)
+    rooms = room_choices(site, setting.share, least, latest.state.supply)
+    wanted = rooms.map(choices => choices[choices.size - 1].airflow)
+    if wanted == latest.airflows { break }
+    latest = circuit.balance(site, setting, wanted) catch _obstacle {
+      return plans + rationed_plans(site, setting, least, rooms, latest.airflow(), total(wanted))
+    }
+
+    plans.push(latest)
+  }
+
+  plans
+}
+
+// The coil's limit is found to one part in this many, which is finer than a damper's step.
+const limit_precision = 400
+
+// The coil can cool a total of `fitted` L/s, but not the `wanted` total. This halves the gap until
+// it finds the coil's limit, and returns each plan that works on the way.
+fn rationed_plans(
+  site: School,
+  setting: Setting,
+  least: [Airflow],
+  take first_choices: List<Choices>,
+  fitted: Int,
+  wanted: Int,
+) -> List<Plan> {
+  proved require circuit.are_allowed(site, setting.share, least)
+  proved require are_all_allowed(site, setting.share, first_choices)
+  claim every plan in result { plan.site == site }
+
+  var plans = List<Plan>(), rooms = first_choices, fits = fitted, too_much = wanted
+  while too_much - fits > max(fits / limit_precision, 1) {
+    limit = (fits + too_much) / 2
+    airflows = rationing.share_out(rooms, limit)
+    plan = circuit.balance(site, setting, airflows) catch _obstacle {
+      too_much = limit
       continue
     }
 
-    keep_better(edit best, latest)
-    airflows = wanted_airflows(site, setting.share, least, latest.state.supply)
+    fits = limit
+    rooms = room_choices(site, setting.share, least, plan.state.supply)
+    plans.push(plan)
   }
 
-  best
+  plans
 }
 
 fn least_airflows(site: School, share: Share) -> List<Airflow>? {
@@ -147,18 +180,22 @@ fn least_airflows(site: School, share: Share) -> List<Airflow>? {
   airflows
 }
 
-fn wanted_airflows(site: School, share: Share, least: [Airflow], supply: air.Air) -> List<Airflow> {
+// Each choice fits its room's duct and brings its fresh air.
+spec fn are_all_allowed(site: School, share: Share, rooms: [Choices]) -> Bool {
+  rooms.size == site.rooms.size and every at, room in site.rooms {
+    every choice in rooms[at] {
+      choice.airflow <= room.max_airflow_lps
+        and fresh_air.is_enough(site.pupil, room, choice.airflow, share)
+    }
+  }
+}
+
+fn room_choices(site: School, share: Share, least: [Airflow], supply: air.Air) -> List<Choices> {
   proved require circuit.are_allowed(site, share, least)
-  claim circuit.are_allowed(site, share, result)
+  claim are_all_allowed(site, share, result)
 
   List.filled_by(site.rooms.size, at => {
     room = site.rooms[at]
-    Zone(site, room).best_airflow(supply, least[at], room.max_airflow_lps)
+    Zone(site, room).choices(supply, least[at], room.max_airflow_lps)
   })
-}
-
-fn halfway(from: [Airflow], to: [Airflow]) -> List<Airflow> {
-  require from.size == to.size
-
-  List.filled_by(from.size, at => Airflow((from[at] + to[at]) / 2))
 }

@@ -14,9 +14,21 @@ fn two_rooms() -> School {
   school_of([classroom("Sunny", 5000), classroom("Shaded", 500)])
 }
 
-// Tries every pair of airflows that are 20 L/s apart, with nothing of the search's own.
-fn best_by_brute_force(site: School, grid: Grid) -> (Int, F64) {
-  var best = (3, 0.0)
+// Returns the rooms missed, their distance and the reheating, with nothing of the search's own.
+fn score(plan: Plan) -> (Int, F64, F64) {
+  distances = plan.state.rooms.map(room => {
+    tenths = (10.0 * room.air.temperature).round()
+    per_mille = (1000.0 * room.air.humidity()).round()
+    5.0 * (tenths - tenths.clamp(230.0, 260.0)).abs()
+      + (per_mille - per_mille.clamp(400.0, 650.0)).abs()
+  })
+
+  (distances.count(distance => distance > 0.0), distances.sum(), plan.reheat_w().round())
+}
+
+// Tries every pair of airflows that are 20 L/s apart.
+fn best_by_brute_force(site: School, grid: Grid) -> (Int, F64, F64) {
+  var best = (3, 0.0, 0.0)
   for supply_c in grid.supplies {
     for share in grid.shares {
       for first in 240..=800 by 20 {
@@ -24,11 +36,7 @@ fn best_by_brute_force(site: School, grid: Grid) -> (Int, F64) {
           if min(first, second) * share < 24_000 { continue }
           airflows = [Airflow(first), Airflow(second)]
           plan = circuit.balance(site, Setting { supply_c, share }, airflows) catch _ { continue }
-          missed = plan.state.rooms.count(room => {
-            not (22.95 <= room.air.temperature < 26.05 and 0.3995 <= room.air.humidity() < 0.6505)
-          })
-
-          best = min(best, (missed, plan.reheat_w()))
+          best = min(best, score(plan))
         }
       }
     }
@@ -45,10 +53,45 @@ test "no pair of airflows is as comfortable with less reheating" {
   }
 
   grid = Grid { supplies: [13, 15, 17], shares: [60, 100] }
-  rank = Rank.of(best_plan(site, grid))
-  (missed, reheat_w) = best_by_brute_force(site, grid)
-  expect missed == 0 and rank.rooms_missed == 0
-  expect rank.reheat_w <= reheat_w.round()
+  best = best_by_brute_force(site, grid)
+  expect best.0 == 0 and score(best_plan(site, grid)) <= best
+}
+
+test "with a coil that's too small, no pair of airflows misses fewer rooms or comes much nearer" {
+  set_time_limit(120s)
+  site = School {
+    ..school_of([classroom("Sunny", 7000), classroom("Other", each(2500, 5000))]),
+    coil: Coil { rows: 4, face_area_m2: each(0.5, 0.8), water_lps: each(0.7, 1.0) },
+  }
+
+  grid = Grid { supplies: [15, 17, 19], shares: [50, 100] }
+  (fewest_missed, least_distance, _) = best_by_brute_force(site, grid)
+  (missed, distance, _) = score(best_plan(site, grid))
+  expect 0 < missed <= fewest_missed
+
+  // These airflows fall between the damper's steps, and a step can be worth 0.2 °C.
+  expect distance <= least_distance + 10.0
+}
+
+test "a coil that's too small for six rooms still suits four of them" {
+  site = school.read(`
+    {"outdoor": {"temperature_c": 33.2, "humidity_percent": 100}, "pupil": {"fresh_air_lps": 7.5},
+     "coil": {"rows": 4, "face_area_m2": 1.13, "water_lps": 5.03}, "rooms": [
+      {"name": "R0", "pupils": 12, "max_airflow_lps": 450, "heat_w": 1900, "walls_w_per_k": 200,
+       "leak_lps": 10},
+      {"name": "R1", "pupils": 25, "max_airflow_lps": 800, "heat_w": 4300, "leak_lps": 50},
+      {"name": "R2", "pupils": 25, "max_airflow_lps": 800, "heat_w": 4000, "walls_w_per_k": 80,
+       "leak_lps": 25},
+      {"name": "R3", "pupils": 12, "max_airflow_lps": 450, "heat_w": 200, "walls_w_per_k": 80,
+       "leak_lps": 25, "extra_fresh_air_lps": 34.4},
+      {"name": "R4", "pupils": 36, "max_airflow_lps": 450, "heat_w": 4200, "leak_lps": 50},
+      {"name": "R5", "pupils": 30, "max_airflow_lps": 1000, "heat_w": 1500,
+       "extra_fresh_air_lps": 38.9}]}
+    `)
+
+  // A long random search, over every whole airflow, got no nearer than a distance of 211.
+  rank = Rank.of(best_plan(site, Grid { supplies: [15, 16.9, 17.4], shares: [60, 100] }))
+  expect rank.rooms_missed == 2 and rank.distance <= 220
 }
 
 test "no one setting beats the search over all of them" {

@@ -12,6 +12,8 @@ pub type Watts = Int where 0 <= it <= 1_000_000
 // Airflows are in litres a second, which names shorten to lps.
 pub type Airflow = Int where 1 <= it <= 100_000
 
+pub fn total(airflows: [Airflow]) -> Int { airflows.sum(airflow => Int(airflow)) }
+
 pub fn to_tenths(value: F64) -> Tenths {
   Tenths.units((value * 10.0).round().to_int() else panic("the inputs' ranges keep results finite"))
 }

@@ -67,28 +67,43 @@ fn Zone.wanted_temperature(self, moisture: F64) -> F64 {
 // A damper moves in steps of about 1% of its room's greatest airflow.
 const damper_steps = 100
 
-// Returns the airflow that brings the room nearest to its range on this supply, then with the least
-// reheating, and then with the least air. It tries every step, since more air can make a room
-// either drier or damper.
-pub fn Zone.best_airflow(self, supply: Air, least: Airflow, most: Airflow) -> Airflow {
+// An airflow for a room, and how the room fares on it.
+pub data Choice { airflow: Airflow, overheats: Bool, distance: Int, reheat_w: F64 }
+
+pub fn Choice.beats(self, other: Choice) -> Bool {
+  (@overheats, @distance, @reheat_w) < (other.overheats, other.distance, other.reheat_w)
+}
+
+pub type Choices = List<Choice> where not it.is_empty()
+
+// Returns the steps of the damper that suit the room better than any with less air, in order. So
+// the last brings it nearest to its range, and then has the least reheating. It tries every step,
+// since more air can make a room either drier or damper.
+pub fn Zone.choices(self, supply: Air, least: Airflow, most: Airflow) -> Choices {
   require least <= most
-  claim least <= result <= most
+  claim every choice in result { least <= choice.airflow <= most }
 
   step = most.ceil_div(damper_steps)
-  var airflow = least, best = least, best_cost = @cost(supply, least)
-  while airflow < most and best_cost != (0, 0.0) {
+  var airflow = least, best = @choice(supply, least)
+  var choices: List<Choice> = [best]
+  while airflow < most and (best.overheats, best.distance, best.reheat_w) != (false, 0, 0.0) {
     airflow = min(airflow + step, most)
-    cost = @cost(supply, airflow)
-    if cost < best_cost {
-      best = airflow
-      best_cost = cost
+    choice = @choice(supply, airflow)
+    if choice.beats(best) {
+      best = choice
+      choices.push(choice)
     }
   }
 
-  best
+  choices
 }
 
-fn Zone.cost(self, supply: Air, airflow: Airflow) -> (Int, F64) {
+pub fn Zone.choice(self, supply: Air, airflow: Airflow) -> Choice {
   condition = @condition(supply, airflow)
-  (@comfort.distance(Reading.of(condition.air)), condition.reheat_w)
+  Choice {
+    airflow,
+    overheats: condition.overheats(),
+    distance: @comfort.distance(Reading.of(condition.air)),
+    reheat_w: condition.reheat_w,
+  }
 }

@@ -45,9 +45,9 @@ test "water condenses in a room that would be above saturation" {
 
 test "the damper opens just far enough for a sunny room, and least for a shaded one" {
   // 5800 W needs 393 L/s to stay within 12 K of the supply, and the steps are of 8 L/s.
-  expect zone_of(classroom("1A", 4000)).best_airflow(supply, 240, 800) == 392
-  expect zone_of(classroom("1A", 0)).best_airflow(supply, 240, 800) == 240
-  expect zone_of(classroom("1A", 40_000)).best_airflow(supply, 241, 800) == 800
+  expect zone_of(classroom("1A", 4000)).choices(supply, 240, 800).last()?.airflow == 392
+  expect zone_of(classroom("1A", 0)).choices(supply, 240, 800).last()?.airflow == 240
+  expect zone_of(classroom("1A", 40_000)).choices(supply, 241, 800).last()?.airflow == 800
 }
 
 test "a reheater keeps to its size, and never makes a room too warm" (

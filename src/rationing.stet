@@ -1,0 +1,85 @@
+// Shares out the air that the coil can cool, when the rooms want more than that.
+import ./units { Airflow }
+import ./zone { Choice, Choices }
+
+// Picks one of each room's choices, for a total of at most `limit` L/s. Each room gets at least its
+// first choice, whatever the limit. The rest of the air goes to keep rooms from overheating, then
+// to bring as many as possible into their range, and then wherever a litre does the most good.
+pub fn share_out(rooms: [Choices], limit: Int) -> List<Airflow> {
+  claim result.size == rooms.size
+  claim every at, choices in rooms {
+    any choice in choices { choice.airflow == result[at] }
+  }
+
+  var ration = Ration {
+    rooms,
+    picks: List.filled(rooms.size, Size(0)),
+    spare: limit - rooms.sum(choices => Int(choices[0].airflow)),
+  }
+
+  ration.serve_cheapest_first(choice => not choice.overheats)
+  ration.serve_cheapest_first(choice => choice.distance == 0)
+  ration.spend_rest()
+  List.filled_by(rooms.size, room => rooms[room][ration.picks[room]].airflow)
+}
+
+// Which of its choices each room has so far, and the air that's left.
+type Ration { rooms: [Choices], picks: List<Size>, spare: Int }
+
+// A move to a later choice for one room. Its gain is in distance, and then in reheating.
+data Upgrade { room: Size, pick: Size, extra_lps: Int, gain_per_lps: (F64, F64) }
+
+fn gains_more(first: Upgrade, second: Upgrade) -> Bool { first.gain_per_lps > second.gain_per_lps }
+
+fn Ration.upgrade(self, room: Size, pick: Size) -> Upgrade {
+  from = @rooms[room][@picks[room]]
+  to = @rooms[room][pick]
+  extra_lps = to.airflow - from.airflow
+  nearer = F64(from.distance - to.distance) / F64(extra_lps)
+  saved_w = (from.reheat_w - to.reheat_w) / F64(extra_lps)
+  Upgrade { room, pick, extra_lps, gain_per_lps: (nearer, saved_w) }
+}
+
+// Does nothing if there isn't enough air left.
+fn Ration.grant(edit self, upgrade: Upgrade) {
+  if upgrade.extra_lps > @spare { return }
+  @spare -= upgrade.extra_lps
+  @picks[upgrade.room] = upgrade.pick
+}
+
+fn Ration.serve_cheapest_first(edit self, is_met: fn(Choice) -> Bool) {
+  var upgrades = List<Upgrade>()
+  for room, choices in @rooms {
+    if choices.find_where(is_met) is some(pick) and pick > @picks[room] {
+      upgrades.push(@upgrade(room, pick))
+    }
+  }
+
+  upgrades.sort_by(upgrade => upgrade.extra_lps)
+  for upgrade in upgrades { @grant(upgrade) }
+}
+
+fn Ration.spend_rest(edit self) {
+  var waiting = Heap<Upgrade>()
+  for room in 0..@rooms.size {
+    if @best_upgrade(room) is some(upgrade) { waiting.push(upgrade, gains_more) }
+  }
+
+  while waiting.pop(gains_more) is some(upgrade) {
+    @grant(upgrade)
+    if @best_upgrade(upgrade.room) is some(next) { waiting.push(next, gains_more) }
+  }
+}
+
+// This looks past the room's next choice, since rounded readings make the gains uneven.
+fn Ration.best_upgrade(self, room: Size) -> Upgrade? {
+  var best: Upgrade? = none
+  for pick in @picks[room] + 1..@rooms[room].size {
+    upgrade = @upgrade(room, pick)
+    if upgrade.extra_lps > @spare { break }
+    if best is some(held) and gains_more(held, upgrade) { continue }
+    best = upgrade
+  }
+
+  best
+}

@@ -13,6 +13,7 @@ pub type Zone {
   walls_w_per_k: F64,
   leak_kg_per_s: F64,
   outdoor: Air,
+  saturated_at_max_c: F64,  // the most moisture that air holds at the top of the range
 }
 
 pub fn Zone.new(site: School, room: Room) -> Zone {
@@ -25,6 +26,7 @@ pub fn Zone.new(site: School, room: Room) -> Zone {
     walls_w_per_k: F64(room.walls_w_per_k),
     leak_kg_per_s: F64(room.leak_lps) * kg_per_litre,
     outdoor: site.outdoor.air(),
+    saturated_at_max_c: air.saturation_moisture(F64(site.comfort.max_c)),
   }
 }
 
@@ -50,8 +52,9 @@ pub fn Zone.condition(self, supply: Air, airflow: Airflow) -> Condition {
   unheated = supply.temperature + gain_w / w_per_k
   warming = kg_per_s * latent_heat / w_per_k
 
+  // Air at the wanted temperature can only be saturated if that stops at the top of the range.
   wanted = @wanted_temperature(moisture)
-  from_condensing = warming * max(moisture - air.saturation_moisture(wanted), 0.0)
+  from_condensing = warming * max(moisture - @saturated_at_max_c, 0.0)
   var reheat_w = max(w_per_k * (wanted - unheated - from_condensing), 0.0)
   if @max_reheat_w is some(limit) { reheat_w = min(reheat_w, F64(limit)) }
 

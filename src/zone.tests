@@ -43,6 +43,18 @@ test "water condenses in a room that would be above saturation" {
   expect condition.air.humidity() == 1.0 and condition.condensed_kg_per_s > 0.0
 }
 
+test "a saturated room's reheater allows for the heat that condensing gives off" {
+  room = classroom("1A", 0)
+  site = School {
+    ..school_of([room]),
+    pupil: school.Pupil { fresh_air_lps: 8, moisture_g_per_h: 800 },
+  }
+
+  condition = Zone(site, room).condition(supply, 400)
+  expect condition.reheat_w > 0.0 and condition.condensed_kg_per_s > 0.0
+  expect condition.air.temperature.is_near(26.0, 1e-9)
+}
+
 test "the damper opens just far enough for a sunny room, and least for a shaded one" {
   // 5800 W needs 393 L/s to stay within 12 K of the supply, and the steps are of 8 L/s.
   expect zone_of(classroom("1A", 4000)).choices(supply, 240, 800).last()?.airflow == 392

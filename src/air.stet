@@ -44,8 +44,21 @@ pub fn temperature_for_humidity(moisture: F64, humidity: F64) -> F64 {
 }
 
 pub type Air { pub readonly temperature: F64, vapor_pressure: F64 }
-  // Air is never above saturation.
-  claim not (@vapor_pressure > saturation_pressure(@temperature))
+  // Air is never above saturation. Each comparison is false of what isn't a number.
+  claim 0.0 <= @vapor_pressure <= saturation_pressure(@temperature)
+  claim @temperature.is_finite() and is_sound(saturation_pressure(@temperature))
+
+// The formula gives 1 Pa at about -65 °C, and never reaches 1e11. The prover can't see that through
+// `exp`, so it's checked whenever air is made.
+fn is_sound(saturation: F64) -> Bool { 1.0 <= saturation <= 1e11 }
+
+fn checked_saturation_pressure(temperature: F64) -> F64 {
+  require temperature.is_finite()
+
+  saturation = saturation_pressure(temperature)
+  if not is_sound(saturation) { panic("nothing cools air far below freezing") }
+  saturation
+}
 
 // Takes a relative humidity from 0 to 1.
 pub fn Air.at_humidity(temperature: F64, humidity: F64) -> Air {
@@ -55,11 +68,19 @@ pub fn Air.at_humidity(temperature: F64, humidity: F64) -> Air {
 }
 
 pub fn Air.moisture(self) -> F64 { moisture_of(@vapor_pressure) }
-pub fn Air.humidity(self) -> F64 { @vapor_pressure / saturation_pressure(@temperature) }
 pub fn Air.dew_point(self) -> F64 { saturation_temperature(@vapor_pressure) }
+
+pub fn Air.humidity(self) -> F64 {
+  claim 0.0 <= result <= 1.0
+
+  @vapor_pressure / saturation_pressure(@temperature)
+}
 
 // In J for each kg of dry air.
 pub fn Air.enthalpy(self) -> F64 { specific_heat * @temperature + latent_heat * @moisture() }
+
+// The most crowded room, on the least air, comes to under 3,000.
+const max_moisture = 1e6
 
 // Air, and the moisture that condensed out of it.
 pub data Settled { air: Air, condensed: F64 }
@@ -72,13 +93,15 @@ pub fn settle(
   moisture: F64,
   warming: F64 = latent_heat / specific_heat,
 ) -> Settled {
+  require 0.0 <= moisture <= max_moisture
+
   vapor_pressure = vapor_pressure_of(moisture)
-  if vapor_pressure <= saturation_pressure(temperature) {
+  if vapor_pressure <= checked_saturation_pressure(temperature) {
     return Settled { air: Air { temperature, vapor_pressure }, condensed: 0.0 }
   }
 
   warmed = temperature_after_condensing(temperature, moisture, warming)
-  air = Air { temperature: warmed, vapor_pressure: saturation_pressure(warmed) }
+  air = Air { temperature: warmed, vapor_pressure: checked_saturation_pressure(warmed) }
   Settled { air, condensed: (warmed - temperature) / warming }
 }
 

@@ -19,9 +19,18 @@ pub data Reading { temperature: Tenths, humidity: Percent }
 pub fn Reading.of(state: Air) -> Reading {
   Reading {
     temperature: units.to_tenths(state.temperature),
-    humidity: Percent.of(units.to_tenths(100.0 * state.humidity()))
-      else panic("air is never above saturation"),
+    humidity: to_percent(state.humidity()),
   }
+}
+
+fn to_percent(fraction: F64) -> Percent {
+  proved require 0.0 <= fraction <= 1.0
+
+  // So it's the proof that keeps a reading from passing 100%, and not a panic or a clamp.
+  claim never panics
+  claim F64(result.units).is_near(1000.0 * fraction, 0.500001)
+
+  units.to_tenths(100.0 * fraction)
 }
 
 pub table Fault | words: Str {

@@ -43,10 +43,16 @@ pub fn temperature_for_humidity(moisture: F64, humidity: F64) -> F64 {
   saturation_temperature(vapor_pressure_of(moisture) / humidity)
 }
 
-pub type Air { pub readonly temperature: F64, vapor_pressure: F64 }
+pub type Air { pub readonly temperature: F64, pub readonly moisture: F64, vapor_pressure: F64 }
   // Air is never above saturation. Each comparison is false of what isn't a number.
   claim 0.0 <= @vapor_pressure <= saturation_pressure(@temperature)
   claim @temperature.is_finite() and is_sound(saturation_pressure(@temperature))
+
+  // The moisture is kept beside the pressure, so that no conversion rounds any of it away.
+  claim 0.0 <= @moisture <= max_moisture
+  claim @vapor_pressure == vapor_pressure_of(@moisture)
+    or (@vapor_pressure == saturation_pressure(@temperature)
+      and @moisture <= saturation_moisture(@temperature))
 
 // The formula gives 1 Pa at about -65 °C, and never reaches 1e11. The prover can't see that through
 // `exp`, so it's checked whenever air is made.
@@ -67,7 +73,6 @@ pub fn Air.at_humidity(temperature: F64, humidity: F64) -> Air {
   settle(temperature, moisture_of(humidity * saturation_pressure(temperature))).air
 }
 
-pub fn Air.moisture(self) -> F64 { moisture_of(@vapor_pressure) }
 pub fn Air.dew_point(self) -> F64 { saturation_temperature(@vapor_pressure) }
 
 pub fn Air.humidity(self) -> F64 {
@@ -77,7 +82,7 @@ pub fn Air.humidity(self) -> F64 {
 }
 
 // In J for each kg of dry air.
-pub fn Air.enthalpy(self) -> F64 { specific_heat * @temperature + latent_heat * @moisture() }
+pub fn Air.enthalpy(self) -> F64 { specific_heat * @temperature + latent_heat * @moisture }
 
 // The most crowded room, on the least air, comes to under 3,000.
 const max_moisture = 1e6
@@ -95,14 +100,24 @@ pub fn settle(
 ) -> Settled {
   require 0.0 <= moisture <= max_moisture
 
+  // What condenses is just what the air loses, and air that can hold its moisture is left alone.
+  claim result.air.moisture <= moisture and result.condensed == moisture - result.air.moisture
+  claim if vapor_pressure_of(moisture) <= saturation_pressure(temperature) {
+    result.air.temperature == temperature and result.air.moisture == moisture
+  }
+
   vapor_pressure = vapor_pressure_of(moisture)
   if vapor_pressure <= checked_saturation_pressure(temperature) {
-    return Settled { air: Air { temperature, vapor_pressure }, condensed: 0.0 }
+    return Settled { air: Air { temperature, moisture, vapor_pressure }, condensed: 0.0 }
   }
 
   warmed = temperature_after_condensing(temperature, moisture, warming)
-  air = Air { temperature: warmed, vapor_pressure: checked_saturation_pressure(warmed) }
-  Settled { air, condensed: (warmed - temperature) / warming }
+  saturation = checked_saturation_pressure(warmed)
+  held = min(moisture_of(saturation), moisture)
+  if not held >= 0.0 { panic("water only condenses below boiling") }
+
+  air = Air { temperature: warmed, moisture: held, vapor_pressure: saturation }
+  Settled { air, condensed: moisture - held }
 }
 
 // Solves t = start + warming * (moisture - saturation_moisture(t)) by Newton's method. The

@@ -48,12 +48,12 @@ pub fn balance(site: School, setting: Setting, airflows: [Airflow]) -> Plan {
   exchanger = Exchanger(site.coil, F64(total(airflows)))
   zones = site.rooms.map(room => Zone(site, room))
   moisture = roots.find_zero(0.0, air.saturation_moisture(target), 1e-11, guess => {
-    guess - go_around(site, setting, airflows, zones, exchanger, guess).cooling.leaving.moisture()
+    guess - go_around(site, setting, airflows, zones, exchanger, guess).cooling.leaving.moisture
   })
 
   state = go_around(site, setting, airflows, zones, exchanger, moisture)
   if site.coil.obstacle(state.mixed.air, target, state.cooling) is some(obstacle) { fail obstacle }
-  if not state.cooling.leaving.moisture().is_near(moisture, 1e-7) {
+  if not state.cooling.leaving.moisture.is_near(moisture, 1e-7) {
     panic("the loop closes if the coil reaches its target")
   }
 
@@ -79,7 +79,7 @@ fn go_around(
     airflow = F64(airflows[at])
     flow += airflow
     temperature_sum += airflow * room.air.temperature
-    moisture_sum += airflow * room.air.moisture()
+    moisture_sum += airflow * room.air.moisture
   }
 
   // Any fog in the return duct is carried on, and the mixing box drains what's left of it.
@@ -88,7 +88,7 @@ fn go_around(
   fresh = F64(setting.share) / 100.0
   mixed = air.settle(
     fresh * outdoor.temperature + (1.0 - fresh) * temperature_sum / flow,
-    fresh * outdoor.moisture() + (1.0 - fresh) * moisture_sum / flow,
+    fresh * outdoor.moisture + (1.0 - fresh) * moisture_sum / flow,
   )
 
   State {

@@ -24,7 +24,7 @@ fn expect_balanced(plan: Plan) {
     inside = plan.state.rooms[at].air
     breath = F64(room.pupils) * F64(site.pupil.moisture_g_per_h) / 3.6e6
     exchanged = 0.0012 * (F64(room.leak_lps) + F64(plan.airflows[at] * plan.setting.share) / 100.0)
-    water += breath + exchanged * (outdoor.moisture() - inside.moisture())
+    water += breath + exchanged * (outdoor.moisture - inside.moisture)
     heat += F64(room.heat_w)
       + F64(room.pupils) * F64(site.pupil.heat_w)
       + breath * latent_heat

@@ -2,7 +2,7 @@
 // flow, and a mixing valve warms that water just enough for the air to leave at the set
 // temperature.
 import json { Json }
-import ./air { Air, Settled, kg_per_litre, latent_heat, specific_heat }
+import ./air { Air, kg_per_litre, latent_heat, specific_heat }
 import ./roots
 import ./units { Celsius, Hundredths }
 
@@ -39,8 +39,29 @@ pub fn Row.drained(self) -> F64 {
   }
 }
 
+// A dry row leaves the air's moisture as it was, and a wet one drains what it takes from the air.
+// The margin is for a loss so small that its product with the airflow would round to 0.
+pub spec fn Row.is_labeled_truly(self, entering: Air, air_kg_per_s: F64) -> Bool {
+  match @wetness {
+    :dry => 0.0 <= entering.moisture - @leaving.moisture <= 1e-20
+    :wet(drained) =>
+      drained > 0.0 and drained == air_kg_per_s * (entering.moisture - @leaving.moisture)
+  }
+}
+
 // The coil at work. Its rows are in the order that the air meets them.
 pub data Cooling { rows: List<Row>, leaving: Air, water_in: F64, water_out: F64 }
+
+// The air passes from each row to the next, and each row's label is true of the air that it meets.
+pub spec fn Cooling.is_labeled_truly(self, entering: Air, air_kg_per_s: F64) -> Bool {
+  identical(@leaving, air_after(@rows, @rows.size, entering)) and every at, row in @rows {
+    row.is_labeled_truly(air_after(@rows, at, entering), air_kg_per_s)
+  }
+}
+
+spec fn air_after(rows: [Row], count: Int, entering: Air) -> Air {
+  if 1 <= count <= rows.size { rows[count - 1].leaving } else { entering }
+}
 
 // In W.
 pub fn Coil.heat_removed(self, cooling: Cooling) -> F64 {
@@ -53,7 +74,7 @@ pub type Exchanger {
   air_kg_per_s: F64,
   contact: F64,  // how far the air moves toward the state of the surface, from 0 to 1
   tube_w_per_k: F64,
-}
+} where 0.0 <= contact <= 1.0, 0.001 <= air_kg_per_s <= 1e20
 
 pub fn Exchanger.new(coil: Coil, airflow_lps: F64) -> Exchanger {
   claim result.coil == coil
@@ -73,13 +94,12 @@ pub fn Exchanger.new(coil: Coil, airflow_lps: F64) -> Exchanger {
 // A row has one surface temperature, at which the heat that the air gives up equals the heat that
 // the water takes. The row is wet if that's below the air's dew point.
 fn Exchanger.cross_row(self, entering: Air, water: F64) -> Row {
-  // A row is labeled wet only if it drains water.
-  claim if result.wetness is :wet(drained) { drained > 0.0 }
+  claim result.is_labeled_truly(entering, @air_kg_per_s)
 
   touching = @air_kg_per_s * @contact
   both_sides = touching * specific_heat + @tube_w_per_k
   if_dry = water + (entering.temperature - water) * touching * specific_heat / both_sides
-  moisture = entering.moisture()
+  moisture = entering.moisture
   surface = air.settle(if_dry, moisture, warming: touching * latent_heat / both_sides)
 
   surface_temperature = surface.air.temperature
@@ -87,15 +107,22 @@ fn Exchanger.cross_row(self, entering: Air, water: F64) -> Row {
   on_fins = @contact * surface.condensed
 
   // Air that's nearly saturated also sheds fog as it cools, which the fins catch.
-  Settled { air: leaving, condensed: fog } = air.settle(cooled, moisture - on_fins)
-  drained = @air_kg_per_s * (on_fins + fog)
+  leaving = air.settle(cooled, moisture - on_fins).air
+  prove surface.condensed >= 0.0
+  prove on_fins >= 0.0
+  prove moisture - on_fins <= moisture
+  prove leaving.moisture <= moisture
+  lost = moisture - leaving.moisture
+  prove 0.0 <= lost <= 1e7
+  drained = @air_kg_per_s * lost
+  prove if lost > 1e-20 { drained > 0.0 }
   Row { wetness: if drained > 0.0 { :wet(drained) } else { :dry }, surface_temperature, leaving }
 }
 
 // Follows the air through the rows, and so the water back from its outlet to its inlet. The water
 // in a row is taken to be well mixed.
 fn Exchanger.cross_rows(self, entering: Air, water_out: F64) -> Cooling {
-  claim result.rows.size == @coil.rows
+  claim result.rows.size == @coil.rows and result.is_labeled_truly(entering, @air_kg_per_s)
 
   var rows = List<Row>(), leaving = entering, water = water_out
   for _ in 0..@coil.rows {
@@ -115,7 +142,7 @@ fn Exchanger.cross_rows(self, entering: Air, water_out: F64) -> Cooling {
 // Sets the valve so that the air leaves at `target`. The answer only describes the coil if
 // `Coil.obstacle` finds nothing, but it changes smoothly either way, as a solver around it needs.
 pub fn Exchanger.cool(self, entering: Air, target: F64) -> Cooling {
-  claim result.rows.size == @coil.rows
+  claim result.rows.size == @coil.rows and result.is_labeled_truly(entering, @air_kg_per_s)
 
   coldest = F64(@coil.water_c)
   water_out = roots.find_zero(coldest, max(entering.temperature, coldest), 1e-9, guess => {

@@ -23,7 +23,7 @@ test "desert air wets no row, and keeps its moisture" {
   entering = Air.at_humidity(30.0, 0.2)
   cooling = cool(six_rows, entering, 16.0)
   expect labels(cooling) == "dry dry dry dry dry dry"
-  expect cooling.leaving.moisture().is_near(entering.moisture(), 1e-15)
+  expect cooling.leaving.moisture.is_near(entering.moisture, 1e-15)
 }
 
 test "air in between wets only the last rows" {
@@ -76,7 +76,7 @@ test "the water takes what the air loses, and rows are wet just below the dew po
 
     var before = entering
     for row in cooling.rows {
-      expect row.drained().is_near(kg_per_s * (before.moisture() - row.leaving.moisture()), 1e-9)
+      expect row.drained().is_near(kg_per_s * (before.moisture - row.leaving.moisture), 1e-9)
       below_dew_point = before.dew_point() - row.surface_temperature
       expect if row.wetness is :dry { below_dew_point < 1e-9 } else { below_dew_point > -1e-9 }
       before = row.leaving

@@ -122,7 +122,7 @@ fn air_cells(place: Str, state: Air) -> List<Text> {
     "{reading.temperature}",
     "{reading.humidity}",
     "{to_tenths(state.dew_point())}",
-    "{to_tenths(state.moisture() * 1000.0)}",
+    "{to_tenths(state.moisture * 1000.0)}",
   ]
 }
 

@@ -41,9 +41,8 @@ pub fn Condition.overheats(self) -> Bool { @air.temperature > F64(air.max_temper
 pub fn Zone.condition(self, supply: Air, airflow: Airflow) -> Condition {
   supply_kg_per_s = F64(airflow) * kg_per_litre
   kg_per_s = supply_kg_per_s + @leak_kg_per_s
-  water_kg_per_s = @indoor_water_kg_per_s
-    + supply_kg_per_s * supply.moisture()
-    + @leak_kg_per_s * @outdoor.moisture()
+  water_kg_per_s =
+    @indoor_water_kg_per_s + supply_kg_per_s * supply.moisture + @leak_kg_per_s * @outdoor.moisture
   moisture = water_kg_per_s / kg_per_s
 
   outdoor_w_per_k = @walls_w_per_k + @leak_kg_per_s * specific_heat

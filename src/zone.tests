@@ -10,7 +10,7 @@ test "a room matches the sum by hand" {
   // 1650 g/h, in 1728 kg/h of air, add 0.955 g/kg.
   condition = zone_of(classroom("1A", 3120)).condition(supply, 400)
   expect condition.air.temperature.is_near(24.0, 1e-9)
-  expect (condition.air.moisture() - supply.moisture()).is_near(0.000955, 1e-6)
+  expect (condition.air.moisture - supply.moisture).is_near(0.000955, 1e-6)
   expect condition.reheat_w == 0.0
 }
 

@@ -30,6 +30,29 @@ pub type Plan {
   claim are_allowed(@site, @setting.share, @airflows)
   claim @state.rooms.size == @site.rooms.size and @state.cooling.rows.size == @site.coil.rows
 
+  // The state is the one that these airflows and this setting give. Each part of the loop gets the
+  // air that the part before it gave, and the supply is the air that leaves the coil.
+  claim every at, room in @site.rooms {
+    identical(@state.rooms[at], Zone(@site, room).condition(@state.supply, @airflows[at]))
+  }
+  claim identical(
+    (@state.returned, @state.mixed),
+    return_and_mix(@site, @setting.share, @airflows, @state.rooms),
+  )
+  claim identical(
+    @state.cooling,
+    Exchanger(@site.coil, F64(total(@airflows))).cool(@state.mixed.air, F64(@setting.supply_c)),
+  )
+  claim any moisture: F64 {
+    @state.cooling.leaving.moisture.is_near(moisture, 1e-7)
+      and identical(@state.supply, after_fan(@site, @setting.supply_c, moisture))
+  }
+
+  // The coil reaches the supply temperature, with water that's no colder than the chiller's.
+  claim @state.cooling.leaving.temperature.is_near(F64(@setting.supply_c), 1e-5)
+  claim @state.cooling.water_in >= F64(@site.coil.water_c)
+  claim @state.cooling.is_labeled_truly(@state.mixed.air, F64(total(@airflows)) * kg_per_litre)
+
 // Each room has an airflow that fits its duct and brings its fresh air.
 pub spec fn are_allowed(site: School, share: Share, airflows: [Airflow]) -> Bool {
   airflows.size == site.rooms.size and every at, room in site.rooms {
@@ -42,7 +65,9 @@ pub spec fn are_allowed(site: School, share: Share, airflows: [Airflow]) -> Bool
 // coil.Obstacle if the coil can't hold the supply temperature.
 pub fn balance(site: School, setting: Setting, airflows: [Airflow]) -> Plan {
   proved require are_allowed(site, setting.share, airflows)
-  claim if succeeds { result.site == site and result.setting == setting }
+  claim if succeeds {
+    result.site == site and result.setting == setting and result.airflows == airflows
+  }
 
   target = F64(setting.supply_c)
   exchanger = Exchanger(site.coil, F64(total(airflows)))
@@ -69,11 +94,31 @@ fn go_around(
   exchanger: Exchanger,
   moisture: F64,
 ) -> State {
-  // All of the fan's power ends up in the air.
-  fan_warming = F64(site.plant.fan_w_per_lps) / (kg_per_litre * specific_heat)
-  supply = air.settle(F64(setting.supply_c) + fan_warming, moisture).air
+  supply = after_fan(site, setting.supply_c, moisture)
   rooms = List.filled_by(zones.size, at => zones[at].condition(supply, airflows[at]))
+  (returned, mixed) = return_and_mix(site, setting.share, airflows, rooms)
+  State {
+    supply,
+    rooms,
+    returned,
+    mixed,
+    cooling: exchanger.cool(mixed.air, F64(setting.supply_c)),
+  }
+}
 
+// All of the fan's power ends up in the air.
+fn after_fan(site: School, supply_c: Celsius, moisture: F64) -> Air {
+  fan_warming = F64(site.plant.fan_w_per_lps) / (kg_per_litre * specific_heat)
+  air.settle(F64(supply_c) + fan_warming, moisture).air
+}
+
+// Returns the air that comes back from the rooms, and its mix with outdoor air.
+fn return_and_mix(
+  site: School,
+  share: Share,
+  airflows: [Airflow],
+  rooms: [Condition],
+) -> (Air, Settled) {
   var flow = 0.0, temperature_sum = 0.0, moisture_sum = 0.0
   for at, room in rooms {
     airflow = F64(airflows[at])
@@ -85,19 +130,13 @@ fn go_around(
   // Any fog in the return duct is carried on, and the mixing box drains what's left of it.
   returned = air.settle(temperature_sum / flow, moisture_sum / flow).air
   outdoor = site.outdoor.air()
-  fresh = F64(setting.share) / 100.0
+  fresh = F64(share) / 100.0
   mixed = air.settle(
     fresh * outdoor.temperature + (1.0 - fresh) * temperature_sum / flow,
     fresh * outdoor.moisture + (1.0 - fresh) * moisture_sum / flow,
   )
 
-  State {
-    supply,
-    rooms,
-    returned,
-    mixed,
-    cooling: exchanger.cool(mixed.air, F64(setting.supply_c)),
-  }
+  (returned, mixed)
 }
 
 pub fn Plan.airflow(self) -> Int { total(@airflows) }

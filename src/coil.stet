@@ -161,7 +161,7 @@ pub table Obstacle | message: Str {
 pub fn Coil.obstacle(self, entering: Air, target: F64, cooling: Cooling) -> Obstacle? {
   slack = 1e-5
   if entering.temperature < target - slack { return :needs_heating }
-  if target < F64(@water_c) or cooling.water_in < F64(@water_c) { return :too_weak }
+  if target < F64(@water_c) or not cooling.water_in >= F64(@water_c) { return :too_weak }
   if not cooling.leaving.temperature.is_near(target, slack) {
     panic("a coil with cold enough water reaches its target")
   }

@@ -75,6 +75,8 @@ pub fn best_plan(site: School, grid: Grid) -> Plan {
   var best: Plan? = none
   found = parallel.map(grid.supplies, supply_c => best_at_supply(site, supply_c, grid.shares))
   for each_best in found {
+    invariant if best is some(held) { held.site == site }
+
     if each_best is some(plan) { keep_better(edit best, plan) }
   }
 

@@ -6,8 +6,8 @@ import ./coil { Obstacle }
 import ./comfort { Reading }
 import ./fresh_air { Share }
 import ./rationing
-import ./school { School }
-import ./units { Airflow, Celsius, Tenths, total }
+import ./school { Room, School }
+import ./units { Airflow, Celsius, Tenths, to_whole, total }
 import ./zone { Choices, Zone }
 
 // The settings to try: each of these supply temperatures with each of these shares.
@@ -32,30 +32,65 @@ pub data Rank {
   overheats: Bool,
   rooms_missed: Int,
   distance: Int,
-  reheat_w: F64,
-  electricity_w: F64,
+  reheat_w: Int,
+  electricity_mw: Int,
 }
 
 pub fn Rank.of(plan: Plan) -> Rank {
+  claim result.overheats == any room in plan.state.rooms { room.air.temperature > 60.0 }
+  claim result.rooms_missed
+    == plan.state.rooms.count(room => not plan.site.comfort.allows(Reading.of(room.air)))
+  claim if result.rooms_missed == 0 { result.distance == 0 }
+  claim result.reheat_w == to_whole(plan.state.rooms.sum(room => room.reheat_w))
+
   distances = plan.state.rooms.map(room => plan.site.comfort.distance(Reading.of(room.air)))
   Rank {
     overheats: plan.state.rooms.any(room => room.overheats()),
     rooms_missed: distances.count(distance => distance > 0),
     distance: distances.sum(),
-    reheat_w: plan.reheat_w().round(),  // A fraction of a watt shouldn't outweigh the chiller.
-    electricity_w: plan.electricity_w(),
+    reheat_w: to_whole(plan.reheat_w()),  // A fraction of a watt shouldn't outweigh the chiller.
+    electricity_mw: to_whole(1000.0 * plan.electricity_w()),
   }
 }
 
 pub fn Rank.beats(self, other: Rank) -> Bool {
-  (@overheats, @rooms_missed, @distance, @reheat_w, @electricity_w)
-    < (other.overheats, other.rooms_missed, other.distance, other.reheat_w, other.electricity_w)
+  // Nothing is worth more reheating unless it's comfort, and no saving is worth a room's comfort.
+  claim if not @overheats
+      and @rooms_missed <= other.rooms_missed
+      and @distance <= other.distance
+      and @reheat_w < other.reheat_w {
+    result
+  }
+
+  claim if not @overheats and @rooms_missed < other.rooms_missed { result }
+
+  (@overheats, @rooms_missed, @distance, @reheat_w, @electricity_mw)
+    < (other.overheats, other.rooms_missed, other.distance, other.reheat_w, other.electricity_mw)
 }
 
-// On a tie, the plan that came first stays.
-fn keep_better(edit best: Plan?, take plan: Plan) {
-  if best is some(held) and not Rank.of(plan).beats(Rank.of(held)) { return }
-  best = plan
+// A plan that the search has tried.
+pub type Candidate { pub readonly plan: Plan, pub readonly rank: Rank }
+  claim @rank == Rank.of(@plan)
+  claim @rank.overheats == any room in @plan.state.rooms { room.overheats() }
+
+fn Candidate.new(take plan: Plan) -> Candidate { Candidate { rank: Rank.of(plan), plan } }
+
+// On a tie, the one that came first stays.
+fn keep_better(edit best: Candidate?, take candidate: Candidate) {
+  if best is some(held) and not candidate.rank.beats(held.rank) { return }
+  best = candidate
+}
+
+fn best_of(take candidates: List<Candidate>) -> Candidate? {
+  claim if result is some(best) {
+    any tried in candidates { identical(tried, best) }
+  }
+
+  claim every tried in candidates { is_as_good(result, tried) }
+
+  var best: Candidate? = none
+  for tried in candidates { keep_better(edit best, tried) }
+  best
 }
 
 pub type Refusal =
@@ -64,7 +99,35 @@ pub type Refusal =
   | overheats(room: Text)
 
 pub fn best_plan(site: School, grid: Grid) -> Plan {
-  claim if succeeds { result.site == site }
+  claim if succeeds {
+    result.site == site and grid.supplies.has(result.setting.supply_c)
+  }
+
+  claim if succeeds {
+    every room in result.state.rooms { not room.overheats() }
+  }
+
+  // No plan that's tried beats the answer, and the school is only refused if none of them would do.
+  claim every supply_c in grid.supplies {
+    every share in grid.shares {
+      every tried in plans_at(site, Setting { supply_c, share }) {
+        if succeeds {
+          not tried.rank.beats(Rank.of(result))
+        } else {
+          (fails :duct_too_small(_, _)) or (tried.rank.overheats and fails :overheats(_))
+        }
+      }
+    }
+  }
+
+  claim (fails :duct_too_small(_, _)) == any room in site.rooms { is_duct_too_small(site, room) }
+  claim if fails :duct_too_small(name, needed_lps) {
+    any room in site.rooms {
+      room.name == name
+        and is_duct_too_small(site, room)
+        and needed_lps == fresh_air.needed(site.pupil, room)
+    }
+  }
 
   for room in site.rooms {
     if fresh_air.least_airflow(site.pupil, room, 100) is none {
@@ -72,25 +135,28 @@ pub fn best_plan(site: School, grid: Grid) -> Plan {
     }
   }
 
-  var best: Plan? = none
-  found = parallel.map(grid.supplies, supply_c => best_at_supply(site, supply_c, grid.shares))
-  for each_best in found {
-    invariant if best is some(held) { held.site == site }
-
-    if each_best is some(plan) { keep_better(edit best, plan) }
-  }
-
-  plan = best else last_resort(site, grid)
-  for at, room in plan.state.rooms {
-    if room.overheats() { fail Refusal.overheats(site.rooms[at].name) }
+  plan = if best_in_grid(site, grid) is some(best) { best.plan } else { last_resort(site, grid) }
+  if plan.state.rooms.find_where(room => room.overheats()) is some(at) {
+    fail Refusal.overheats(site.rooms[at].name)
   }
 
   plan
 }
 
+// The duct can't carry the room's fresh air, even with nothing but outdoor air.
+pub spec fn is_duct_too_small(site: School, room: Room) -> Bool {
+  not fresh_air.is_enough(site.pupil, room, room.max_airflow_lps, 100)
+}
+
 // Tries the warmest supply with nothing but outdoor air. If no setting works, what stops this one
 // is the reason that the engineer is given.
 fn last_resort(site: School, grid: Grid) -> Plan {
+  claim if succeeds {
+    result.site == site and grid.supplies.has(result.setting.supply_c)
+  } else {
+    fails :no_setting(_, _)
+  }
+
   supply_c = grid.supplies.last() else panic("a grid has a supply temperature")
   least =
     least_airflows(site, 100) else panic("the ducts are big enough for nothing but outdoor air")
@@ -99,15 +165,60 @@ fn last_resort(site: School, grid: Grid) -> Plan {
   }
 }
 
-fn best_at_supply(site: School, supply_c: Celsius, shares: [Share]) -> Plan? {
-  claim if result is some(plan) { plan.site == site }
+fn best_in_grid(site: School, grid: Grid) -> Candidate? {
+  claim if result is some(best) {
+    best.plan.site == site and grid.supplies.has(best.plan.setting.supply_c)
+  }
 
-  var best: Plan? = none
-  for share in shares {
-    for plan in plans_at(site, Setting { supply_c, share }) { keep_better(edit best, plan) }
+  claim every supply_c in grid.supplies {
+    every share in grid.shares {
+      every tried in plans_at(site, Setting { supply_c, share }) { is_as_good(result, tried) }
+    }
+  }
+
+  var best: Candidate? = none
+  found = parallel.map(grid.supplies, supply_c => best_at_supply(site, supply_c, grid.shares))
+  for at, each_best in found {
+    invariant if best is some(held) {
+      held.plan.site == site and grid.supplies.has(held.plan.setting.supply_c)
+    }
+
+    invariant every done in 0..at {
+      if found[done] is some(candidate) { is_as_good(best, candidate) }
+    }
+
+    if each_best is some(candidate) { keep_better(edit best, candidate) }
   }
 
   best
+}
+
+fn best_at_supply(site: School, supply_c: Celsius, shares: [Share]) -> Candidate? {
+  claim if result is some(best) {
+    best.plan.site == site and best.plan.setting.supply_c == supply_c
+  }
+
+  claim every share in shares {
+    every tried in plans_at(site, Setting { supply_c, share }) { is_as_good(result, tried) }
+  }
+
+  var best: Candidate? = none
+  for at, share in shares {
+    invariant every done in 0..at {
+      every tried in plans_at(site, Setting { supply_c, share: shares[done] }) {
+        is_as_good(best, tried)
+      }
+    }
+
+    found = best_of(plans_at(site, Setting { supply_c, share }))
+    if found is some(candidate) { keep_better(edit best, candidate) }
+  }
+
+  best
+}
+
+spec fn is_as_good(best: Candidate?, tried: Candidate) -> Bool {
+  best is some(held) and not tried.rank.beats(held.rank)
 }
 
 // The rooms' airflows change the supply's moisture, which changes the airflows that suit them. That
@@ -117,12 +228,12 @@ const max_rounds = 6
 // Returns the plans that are tried at one setting. There are none if a duct is too small to bring
 // its room's fresh air at this share, or the coil can't hold the supply temperature with the least
 // air.
-fn plans_at(site: School, setting: Setting) -> List<Plan> {
-  claim every plan in result { plan.site == site }
+fn plans_at(site: School, setting: Setting) -> List<Candidate> {
+  claim every tried in result { tried.plan.site == site and tried.plan.setting == setting }
 
   least = least_airflows(site, setting.share) else return []
   var latest = circuit.balance(site, setting, least) catch _obstacle { return [] }
-  var plans: List<Plan> = [latest]
+  var plans: List<Candidate> = [Candidate(latest)]
   for _ in 0..max_rounds {
     rooms = room_choices(site, setting.share, least, latest.state.supply)
     wanted = rooms.map(choices => choices[choices.size - 1].airflow)
@@ -131,7 +242,7 @@ fn plans_at(site: School, setting: Setting) -> List<Plan> {
       return plans + rationed_plans(site, setting, least, rooms, latest.airflow(), total(wanted))
     }
 
-    plans.push(latest)
+    plans.push(Candidate(latest))
   }
 
   plans
@@ -149,12 +260,12 @@ fn rationed_plans(
   take first_choices: List<Choices>,
   fitted: Int,
   wanted: Int,
-) -> List<Plan> {
+) -> List<Candidate> {
   proved require circuit.are_allowed(site, setting.share, least)
   proved require are_all_allowed(site, setting.share, first_choices)
-  claim every plan in result { plan.site == site }
+  claim every tried in result { tried.plan.site == site and tried.plan.setting == setting }
 
-  var plans = List<Plan>(), rooms = first_choices, fits = fitted, too_much = wanted
+  var plans = List<Candidate>(), rooms = first_choices, fits = fitted, too_much = wanted
   while too_much - fits > max(fits / limit_precision, 1) {
     limit = (fits + too_much) / 2
     airflows = rationing.share_out(rooms, limit)
@@ -165,7 +276,7 @@ fn rationed_plans(
 
     fits = limit
     rooms = room_choices(site, setting.share, least, plan.state.supply)
-    plans.push(plan)
+    plans.push(Candidate(plan))
   }
 
   plans

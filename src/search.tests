@@ -111,21 +111,17 @@ test "comfort comes first, then reheating, then electricity" {
     overheats: false,
     rooms_missed: 1,
     distance: 5,
-    reheat_w: 100.0,
-    electricity_w: 1000.0,
+    reheat_w: 100,
+    electricity_mw: 1000,
   }
 
-  expect Rank {
-    ..rank,
-    rooms_missed: 0,
-    distance: 9,
-    reheat_w: 900.0,
-    electricity_w: 9000.0,
-  }.beats(rank)
+  expect Rank { ..rank, rooms_missed: 0, distance: 9, reheat_w: 900, electricity_mw: 9000 }.beats(
+    rank
+  )
 
-  expect Rank { ..rank, distance: 4, reheat_w: 900.0, electricity_w: 9000.0 }.beats(rank)
-  expect Rank { ..rank, reheat_w: 99.0, electricity_w: 9000.0 }.beats(rank)
-  expect Rank { ..rank, electricity_w: 999.0 }.beats(rank)
+  expect Rank { ..rank, distance: 4, reheat_w: 900, electricity_mw: 9000 }.beats(rank)
+  expect Rank { ..rank, reheat_w: 99, electricity_mw: 9000 }.beats(rank)
+  expect Rank { ..rank, electricity_mw: 999 }.beats(rank)
   expect not rank.beats(rank)
   expect rank.beats(Rank { ..rank, overheats: true, rooms_missed: 0 })
 }
@@ -133,7 +129,7 @@ test "comfort comes first, then reheating, then electricity" {
 test "rooms with the same sun need no reheating" {
   site = school_of([classroom("1A", 4000), classroom("1B", 4000)])
   rank = Rank.of(best_plan(site, coarse_grid()))
-  expect rank.rooms_missed == 0 and rank.reheat_w == 0.0
+  expect rank.rooms_missed == 0 and rank.reheat_w == 0
 }
 
 test "a room that can't be cooled doesn't cost the others their comfort" {

@@ -14,6 +14,8 @@ pub type Airflow = Int where 1 <= it <= 100_000
 
 pub fn total(airflows: [Airflow]) -> Int { airflows.sum(airflow => Int(airflow)) }
 
-pub fn to_tenths(value: F64) -> Tenths {
-  Tenths.units((value * 10.0).round().to_int() else panic("the inputs' ranges keep results finite"))
+pub fn to_whole(value: F64) -> Int {
+  value.round().to_int() else panic("the inputs' ranges keep results finite")
 }
+
+pub fn to_tenths(value: F64) -> Tenths { Tenths.units(to_whole(value * 10.0)) }

@@ -15,6 +15,11 @@ pub data Grid { supplies: List<Celsius>, shares: List<Share> }
 
 // Supply temperatures go up in tenths, from the chilled water's to one that needs no cooling.
 pub fn Grid.full(site: School) -> Grid {
+  claim result.shares == every_share()
+  claim result.supplies.size
+    > max(site.outdoor.temperature_c, site.comfort.max_c).units - site.coil.water_c.units
+  claim every at, supply_c in result.supplies { supply_c.units == site.coil.water_c.units + at }
+
   warmest = max(site.outdoor.temperature_c, site.comfort.max_c)
   var supplies: List<Celsius> = [site.coil.water_c]
   for tenths in site.coil.water_c.units + 1..=warmest.units { supplies.push(Tenths.units(tenths)) }
@@ -22,10 +27,16 @@ pub fn Grid.full(site: School) -> Grid {
 }
 
 pub fn Grid.at_supply(supply_c: Celsius) -> Grid {
+  claim result.supplies == [supply_c] and result.shares == every_share()
+
   Grid { supplies: [supply_c], shares: every_share() }
 }
 
-fn every_share() -> List<Share> { List.filled_by(100, at => Share(at + 1)) }
+fn every_share() -> List<Share> {
+  claim result.size == 100 and every at, share in result { share == at + 1 }
+
+  List.filled_by(100, at => Share(at + 1))
+}
 
 // Plans are compared by these fields in order, and lower is better.
 pub data Rank {

@@ -39,6 +39,9 @@ pub fn Condition.overheats(self) -> Bool { @air.temperature > F64(air.max_temper
 // The reheater gives the least heat that makes the room neither cold nor damp, but it never heats
 // the room past the top of its range.
 pub fn Zone.condition(self, supply: Air, airflow: Airflow) -> Condition {
+  claim result.reheat_w >= 0.0
+  claim if @max_reheat_w is some(limit) { result.reheat_w <= F64(limit) }
+
   supply_kg_per_s = F64(airflow) * kg_per_litre
   kg_per_s = supply_kg_per_s + @leak_kg_per_s
   water_kg_per_s =
@@ -69,10 +72,19 @@ fn Zone.wanted_temperature(self, moisture: F64) -> F64 {
 // A damper moves in steps of about 1% of its room's greatest airflow.
 const damper_steps = 100
 
+fn opening(least: Airflow, most: Airflow, steps: Int) -> Airflow {
+  require 0 <= steps <= damper_steps
+  claim if steps == damper_steps { result == most }
+
+  min(least + steps * most.ceil_div(damper_steps), most)
+}
+
 // An airflow for a room, and how the room fares on it.
 pub data Choice { airflow: Airflow, overheats: Bool, distance: Int, reheat_w: F64 }
 
 pub fn Choice.beats(self, other: Choice) -> Bool {
+  claim if not @overheats and @distance <= other.distance and @reheat_w < other.reheat_w { result }
+
   (@overheats, @distance, @reheat_w) < (other.overheats, other.distance, other.reheat_w)
 }
 
@@ -84,13 +96,31 @@ pub type Choices = List<Choice> where not it.is_empty()
 pub fn Zone.choices(self, supply: Air, least: Airflow, most: Airflow) -> Choices {
   require least <= most
   claim every choice in result { least <= choice.airflow <= most }
+  claim every choice in result { identical(choice, @choice(supply, choice.airflow)) }
+  claim result[0].airflow == least
+  claim every at in 1..result.size {
+    result[at].airflow > result[at - 1].airflow and result[at].beats(result[at - 1])
+  }
 
-  step = most.ceil_div(damper_steps)
-  var airflow = least, best = @choice(supply, least)
+  // No step of the damper suits the room better than the last choice.
+  claim every steps in 0..=damper_steps {
+    if @choice(supply, opening(least, most, steps)) returns choice {
+      not choice.beats(result[result.size - 1])
+    }
+  }
+
+  var best = @choice(supply, least)
   var choices: List<Choice> = [best]
-  while airflow < most and (best.overheats, best.distance, best.reheat_w) != (false, 0, 0.0) {
-    airflow = min(airflow + step, most)
-    choice = @choice(supply, airflow)
+  for steps in 0..damper_steps {
+    invariant choices.size > 0 and identical(best, choices[choices.size - 1])
+    invariant best.airflow <= opening(least, most, steps)
+    invariant every done in 0..=steps {
+      not @choice(supply, opening(least, most, done)).beats(best)
+    }
+
+    is_perfect = not best.overheats and best.distance == 0 and best.reheat_w == 0.0
+    if is_perfect or opening(least, most, steps) == most { break }
+    choice = @choice(supply, opening(least, most, steps + 1))
     if choice.beats(best) {
       best = choice
       choices.push(choice)
@@ -101,6 +131,8 @@ pub fn Zone.choices(self, supply: Air, least: Airflow, most: Airflow) -> Choices
 }
 
 pub fn Zone.choice(self, supply: Air, airflow: Airflow) -> Choice {
+  claim result.airflow == airflow and result.distance >= 0 and result.reheat_w >= 0.0
+
   condition = @condition(supply, airflow)
   Choice {
     airflow,

@@ -27,6 +27,8 @@
 - If the coil can't cool all the air that the rooms want, each gets its fresh air first. The rest
   goes to keep rooms under 60 °C, then to the rooms that need least to be comfortable, and then
   wherever a litre does the most good.
+- A supply temperature is given up if the coil can't hold it with every room on its least air, at
+  any share. One that's warmer than outdoors is also tried with every damper wide open.
 - A room is judged by its readings as they're shown, to a tenth. The ends of the range are inside it.
 - In how near a room is to its range, 1 °C counts as much as 5 points of humidity.
 - Reheating is compared to the nearest watt. A tie goes to the plan that uses less electricity.

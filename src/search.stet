@@ -237,13 +237,16 @@ spec fn is_as_good(best: Candidate?, tried: Candidate) -> Bool {
 const max_rounds = 6
 
 // Returns the plans that are tried at one setting. There are none if a duct is too small to bring
-// its room's fresh air at this share, or the coil can't hold the supply temperature with the least
-// air.
+// its room's fresh air at this share, or there's no first plan.
 fn plans_at(site: School, setting: Setting) -> List<Candidate> {
   claim every tried in result { tried.plan.site == site and tried.plan.setting == setting }
 
+  claim result.is_empty()
+    == not (least_airflows(site, setting.share) is some(airflows)
+      and first_plan(site, setting, airflows) succeeds)
+
   least = least_airflows(site, setting.share) else return []
-  var latest = circuit.balance(site, setting, least) catch _obstacle { return [] }
+  var latest = first_plan(site, setting, least) catch _obstacle { return [] }
   var plans: List<Candidate> = [Candidate(latest)]
   for _ in 0..max_rounds {
     rooms = room_choices(site, setting.share, least, latest.state.supply)
@@ -257,6 +260,19 @@ fn plans_at(site: School, setting: Setting) -> List<Candidate> {
   }
 
   plans
+}
+
+// The least air is the easiest for the coil, unless the supply is warmer than outdoors. Then the
+// rooms may need more air, and the fan's heat with it, to send it back warm enough.
+fn first_plan(site: School, setting: Setting, least: [Airflow]) -> Plan {
+  proved require circuit.are_allowed(site, setting.share, least)
+  claim if succeeds { result.site == site and result.setting == setting }
+  claim if circuit.balance(site, setting, least) succeeds { succeeds and result.airflows == least }
+
+  circuit.balance(site, setting, least) catch obstacle {
+    if setting.supply_c <= site.outdoor.temperature_c { fail obstacle }
+    circuit.balance(site, setting, site.rooms.map(room => room.max_airflow_lps))
+  }
 }
 
 // The coil's limit is found to one part in this many, which is finer than a damper's step.
@@ -295,6 +311,17 @@ fn rationed_plans(
 
 fn least_airflows(site: School, share: Share) -> List<Airflow>? {
   claim if result is some(airflows) { circuit.are_allowed(site, share, airflows) }
+  claim if result is some(airflows) {
+    every at, room in site.rooms {
+      fresh_air.least_airflow(site.pupil, room, share) == airflows[at]
+    }
+  }
+
+  claim if result is none {
+    any room in site.rooms {
+      not fresh_air.is_enough(site.pupil, room, room.max_airflow_lps, share)
+    }
+  }
 
   var airflows = List<Airflow>()
   for room in site.rooms {

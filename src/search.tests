@@ -171,3 +171,29 @@ test "a school with no plan is refused, with the reason" {
   expect best_plan(two_rooms(), Grid.at_supply(6.8)) fails :no_setting(6.8, :too_weak)
   expect best_plan(two_rooms(), Grid.at_supply(55)) fails :no_setting(55, :needs_heating)
 }
+
+test "a supply that's warmer than outdoors isn't refused if the fan's heat can hold it" {
+  // On the least air, the walls keep the hall at the outdoor 24 °C.
+  site = School {
+    ..school_of([Room { name: "Hall", pupils: 0, max_airflow_lps: 800, walls_w_per_k: 200 }]),
+    outdoor: Outdoor { temperature_c: 24, humidity_percent: 60 },
+  }
+
+  expect Rank.of(best_plan(site, Grid.at_supply(25))).rooms_missed == 0
+}
+
+test "a supply is refused as too cold just when no pair of airflows can have it" {
+  set_time_limit(120s)
+  site = School { ..two_rooms(), coil: Coil { rows: each(2, 4), face_area_m2: 0.5, water_lps: 1 } }
+  shares: List<Share> = [30, 60, 100]
+  supplies = Grid.full(site).supplies
+  coldest = supplies.find_where(supply_c => {
+    _ = best_plan(site, Grid { supplies: [supply_c], shares }) catch _ { return false }
+    true
+  })
+
+  some(at) = coldest else panic("a supply at the outdoor temperature needs no cooling")
+  nothing_found = (3, 0.0, 0.0)
+  expect best_by_brute_force(site, Grid { supplies: [supplies[at - 1]], shares }) == nothing_found
+  expect best_by_brute_force(site, Grid { supplies: [supplies[at]], shares }) != nothing_found
+}

@@ -42,6 +42,10 @@ pub table Fault | words: Str {
 
 pub fn Comfort.faults(self, reading: Reading) -> List<Fault> {
   claim result.is_empty() == @allows(reading)
+  claim result.has(:cold) == (reading.temperature < @min_c)
+  claim result.has(:warm) == (reading.temperature > @max_c)
+  claim result.has(:dry) == (reading.humidity < @min_humidity_percent)
+  claim result.has(:damp) == (reading.humidity > @max_humidity_percent)
 
   var faults = List<Fault>()
   if reading.temperature < @min_c { faults.push(:cold) }

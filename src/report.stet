@@ -5,7 +5,7 @@ import ./circuit { Plan }
 import ./coil { Row }
 import ./comfort { Comfort, Reading }
 import ./fresh_air
-import ./units { Airflow, Tenths, to_tenths }
+import ./units { Airflow, Percent, Tenths, to_tenths }
 
 pub data RoomLine {
   name: Text,
@@ -27,6 +27,8 @@ pub fn room_lines(plan: Plan) -> List<RoomLine> {
     result[at].name == room.name
       and result[at].fresh_lps.units >= room.pupils * plan.site.pupil.fresh_air_lps.units
       and result[at].fresh_lps >= result[at].needed_lps
+      and result[at].needed_lps.units
+        == room.pupils * plan.site.pupil.fresh_air_lps.units + room.extra_fresh_air_lps.units
       and result[at].fresh_lps.units * 10 <= result[at].airflow_lps * plan.setting.share
   }
 
@@ -43,6 +45,7 @@ pub fn room_lines(plan: Plan) -> List<RoomLine> {
 // Returns the positions of the rooms that are outside their range.
 pub fn misses(range: Comfort, lines: [RoomLine]) -> List<Size> {
   claim every at in result { at < lines.size }
+  claim result.is_empty() == every line in lines { range.allows(line.reading) }
   claim every at, line in lines {
     result.count(listed => listed == at) == if range.allows(line.reading) { 0 } else { 1 }
   }
@@ -58,25 +61,55 @@ pub fn misses(range: Comfort, lines: [RoomLine]) -> List<Size> {
 pub data Report { text: Text, is_comfortable: Bool }
 
 pub fn Report.of(plan: Plan) -> Report {
+  claim result.is_comfortable == suits_every_room(plan)
+
+  // The text has each section once and nothing else, so the claims on them are about what's read.
+  claim result.text
+    == "{supply_line(plan)}\n"
+      + "{room_table(room_lines(plan)).text()}\n"
+      + "{comfort_list(plan.site.comfort, room_lines(plan))}\n"
+      + "{air_table(plan).text()}\n"
+      + "{coil_table(plan.state.cooling.rows).text()}{chilled_water_line(plan)}\n"
+      + "{water_table(plan)}\n"
+      + energy_table(plan)
+
   lines = room_lines(plan)
-  missed = misses(plan.site.comfort, lines)
+  prove every at, line in lines { line.reading == Reading.of(plan.state.rooms[at].air) }
   sections: List<Text> = [
-    "Supply {plan.airflow()} L/s at {plan.setting.supply_c} °C off the coil, "
-      + "with {plan.setting.share}% outdoor air.\n",
-    room_table(lines),
-    comfort_list(plan.site.comfort, lines, missed),
-    air_table(plan),
-    coil_table(plan),
+    supply_line(plan),
+    room_table(lines).text(),
+    comfort_list(plan.site.comfort, lines),
+    air_table(plan).text(),
+    coil_table(plan.state.cooling.rows).text() + chilled_water_line(plan),
     water_table(plan),
     energy_table(plan),
   ]
-  Report { text: sections.join("\n"), is_comfortable: missed.is_empty() }
+  Report { text: sections.join("\n"), is_comfortable: misses(plan.site.comfort, lines).is_empty() }
 }
 
-fn room_table(lines: [RoomLine]) -> Text {
-  table_of(
-    ["Room", "°C", "RH %", "Air L/s", "Fresh L/s", "Needs L/s", "Reheat W"],
-    lines.map(line => [
+pub spec fn suits_every_room(plan: Plan) -> Bool {
+  every room in plan.state.rooms { plan.site.comfort.allows(Reading.of(room.air)) }
+}
+
+fn supply_line(plan: Plan) -> Text {
+  "Supply {plan.airflow()} L/s at {plan.setting.supply_c} °C off the coil, "
+    + "with {plan.setting.share}% outdoor air.\n"
+}
+
+fn room_table(lines: [RoomLine]) -> Table {
+  claim result.rows.size == lines.size
+  claim every at, line in lines {
+    result.shows(at, "Room", line.name)
+      and result.shows(at, "°C", "{line.reading.temperature}")
+      and result.shows(at, "RH %", "{line.reading.humidity}")
+      and result.shows(at, "Air L/s", "{line.airflow_lps}")
+      and result.shows(at, "Fresh L/s", "{line.fresh_lps}")
+      and result.shows(at, "Needs L/s", "{line.needed_lps}")
+  }
+
+  Table {
+    headings: ["Room", "°C", "RH %", "Air L/s", "Fresh L/s", "Needs L/s", "Reheat W"],
+    rows: lines.map(line => [
       line.name,
       "{line.reading.temperature}",
       "{line.reading.humidity}",
@@ -85,34 +118,53 @@ fn room_table(lines: [RoomLine]) -> Text {
       "{line.needed_lps}",
       line.reheat_w.to_fixed(0),
     ]),
-  )
+  }
 }
 
-fn comfort_list(range: Comfort, lines: [RoomLine], missed: [Size]) -> Text {
-  bounds = "{range.min_c} to {range.max_c} °C and "
-    + "{range.min_humidity_percent} to {range.max_humidity_percent}% RH"
-  if missed.is_empty() { return "Every room is within {bounds}.\n" }
-
-  var text = "Rooms that miss {bounds}:\n"
-  for at in missed {
-    faults = range.faults(lines[at].reading).map(fault => fault.words)
-    text.add("  {lines[at].name}: {faults.join(" and ")}\n")
+fn comfort_list(range: Comfort, lines: [RoomLine]) -> Text {
+  claim if every line in lines { range.allows(line.reading) } {
+    result == "Every room is within {bounds(range)}.\n"
+  } else {
+    result.bytes
+      == "Rooms that miss {bounds(range)}:\n".bytes
+        + misses(range, lines).flat_map(at => miss_line(range, lines[at]).bytes)
   }
 
+  missed = misses(range, lines)
+  if missed.is_empty() { return "Every room is within {bounds(range)}.\n" }
+
+  var text = "Rooms that miss {bounds(range)}:\n"
+  for at in missed { text.add(miss_line(range, lines[at])) }
   text
 }
 
-fn air_table(plan: Plan) -> Text {
-  table_of(
-    ["Air", "°C", "RH %", "Dew point °C", "g/kg"],
-    [
+fn bounds(range: Comfort) -> Text {
+  "{range.min_c} to {range.max_c} °C and "
+    + "{range.min_humidity_percent} to {range.max_humidity_percent}% RH"
+}
+
+fn miss_line(range: Comfort, line: RoomLine) -> Text {
+  claim result.starts_with("  {line.name}: ")
+
+  faults = range.faults(line.reading).map(fault => fault.words)
+  "  {line.name}: {faults.join(" and ")}\n"
+}
+
+fn air_table(plan: Plan) -> Table {
+  claim every at in 0..result.rows.size {
+    any humidity: Percent { result.shows(at, "RH %", "{humidity}") }
+  }
+
+  Table {
+    headings: ["Air", "°C", "RH %", "Dew point °C", "g/kg"],
+    rows: [
       air_cells("Outdoors", plan.site.outdoor.air()),
       air_cells("Return", plan.state.returned),
       air_cells("Mixed", plan.state.mixed.air),
       air_cells("Off the coil", plan.state.cooling.leaving),
       air_cells("After the fan", plan.state.supply),
     ],
-  )
+  }
 }
 
 fn air_cells(place: Str, state: Air) -> List<Text> {
@@ -126,11 +178,22 @@ fn air_cells(place: Str, state: Air) -> List<Text> {
   ]
 }
 
-fn coil_table(plan: Plan) -> Text {
+fn coil_table(rows: [Row]) -> Table {
+  claim result.rows.size == rows.size
+  claim every at, row in rows {
+    result.shows(at, "Runs", if row.wetness is :dry { "dry" } else { "wet" })
+      and result.shows(at, "RH %", "{Reading.of(row.leaving).humidity}")
+  }
+
+  Table {
+    headings: ["Coil row", "Runs", "Surface °C", "Air out °C", "RH %", "Drains L/h"],
+    rows: List.filled_by(rows.size, at => row_cells(at + 1, rows[at])),
+  }
+}
+
+fn chilled_water_line(plan: Plan) -> Text {
   cooling = plan.state.cooling
-  rows = List.filled_by(cooling.rows.size, at => row_cells(at + 1, cooling.rows[at]))
-  table_of(["Coil row", "Runs", "Surface °C", "Air out °C", "RH %", "Drains L/h"], rows)
-    + "Its water enters at {to_tenths(cooling.water_in)} °C, leaves at "
+  "Its water enters at {to_tenths(cooling.water_in)} °C, leaves at "
     + "{to_tenths(cooling.water_out)} °C and takes away {amount(plan.cooling_w() / 1000.0)} kW.\n"
 }
 
@@ -164,19 +227,19 @@ fn water_table(plan: Plan) -> Text {
     rows.push(rate_cells(plan, "Condensed in the rooms", litres_per_hour(plan.room_water())))
   }
 
-  table_of(["Water", "L/h", "L/day"], rows)
+  Table { headings: ["Water", "L/h", "L/day"], rows }.text()
 }
 
 fn energy_table(plan: Plan) -> Text {
-  table_of(
-    ["Electricity", "kW", "kWh/day"],
-    [
+  Table {
+    headings: ["Electricity", "kW", "kWh/day"],
+    rows: [
       rate_cells(plan, "Chiller", plan.chiller_w() / 1000.0),
       rate_cells(plan, "Fan", plan.fan_w() / 1000.0),
       rate_cells(plan, "Reheat", plan.reheat_w() / 1000.0),
       rate_cells(plan, "Total", plan.electricity_w() / 1000.0),
     ],
-  ) + "A day is {plan.site.plant.hours_per_day} hours.\n"
+  }.text() + "A day is {plan.site.plant.hours_per_day} hours.\n"
 }
 
 fn rate_cells(plan: Plan, name: Str, per_hour: F64) -> List<Text> {
@@ -186,11 +249,20 @@ fn rate_cells(plan: Plan, name: Str, per_hour: F64) -> List<Text> {
 fn litres_per_hour(kg_per_s: F64) -> F64 { kg_per_s * 3600.0 }
 fn amount(value: F64) -> Text { value.round_to(2).to_fixed(2) }
 
+data Table { headings: List<Text>, rows: List<List<Text>> }
+
+// Whether this row has this cell under this heading.
+spec fn Table.shows(self, row: Int, heading: [u8], cell: [u8]) -> Bool {
+  0 <= row < @rows.size
+    and @rows[row].size == @headings.size
+    and any column, name in @headings { name.bytes == heading and @rows[row][column].bytes == cell }
+}
+
 // The first column has names, and the others are aligned as numbers.
-fn table_of(headings: List<Text>, rows: List<List<Text>>) -> Text {
-  alignments = List.filled_by(headings.size, at => {
+fn Table.text(self) -> Text {
+  alignments = List.filled_by(@headings.size, at => {
     if at == 0 { unicode.Align.left } else { unicode.Align.right }
   })
 
-  unicode.format_table([headings] + rows, alignments)
+  unicode.format_table([@headings] + @rows, alignments)
 }

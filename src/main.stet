@@ -25,6 +25,35 @@ table Exit     | code: u8 {
 }
 
 fn main() -> u8 {
+  // The school that was read is searched, over the full grid unless one supply was asked for.
+  claim before search.best_plan(searched, grid) {
+    (any school.read(_) returned site { site == searched })
+      and any cli.read<Options>(_, _, _, _, _) returned options {
+        grid
+          == if options.supply is some(supply_c) {
+            Grid.at_supply(supply_c)
+          } else {
+            Grid.full(searched)
+          }
+      }
+  }
+
+  // All that's written is the report of the plan that was found, and the exit code is its verdict.
+  claim io.write_stdout.calls.size <= 1
+  claim before io.write_stdout(text) {
+    any search.best_plan(_, _) returned plan { text == Report.of(plan).text.bytes }
+  }
+
+  claim never uses Stdout except [io.write_stdout, cli.read, cli.report]
+  claim not io.write_stdout returned _ or any search.best_plan(_, _) returned plan {
+    result == if report.suits_every_room(plan) { 0 } else { 1 }
+  }
+
+  // Without a report, the exit code says why.
+  claim if io.write_stdout failed _ { result == 4 }
+  claim if search.best_plan failed _ { result == 3 }
+  claim result >= 2 or io.write_stdout returned _ or cli.read<Options> failed _
+
   options = cli.read<Options>("dry-air") catch e { return cli.report(e) }
   site = school.read(io.reader_or_stdin(options.file.path()).read_all()) catch e {
     return stop(:bad_input, "{e}")

@@ -1,6 +1,8 @@
 import ./circuit { Setting }
+import ./coil { Coil }
 import ./samples { classroom, school_of }
 import ./school { Outdoor, Pupil, Room, School }
+import ./search { Grid }
 
 fn report_of(site: School, supply_c: units.Celsius, airflows: [Airflow]) -> Report {
   Report.of(circuit.balance(site, Setting { supply_c, share: 50 }, airflows))
@@ -85,4 +87,83 @@ test "air that would be above saturation is shown at 100%, with its water" {
   }
 
   expect text.contains("Drained from the mixing box") and text.contains("Condensed in the rooms")
+}
+
+// Returns the cells of a table's rows. Only the first cell of a row can have spaces in it.
+fn rows_of(lines: [Str], columns: Int) -> List<List<Text>> {
+  lines.map(line => {
+    words = line.words().map(word => "{word}")
+    name_size = words.size - (columns - 1)
+    [words[..name_size].join(" ")] + words[name_size..]
+  })
+}
+
+fn number(cell: Str) -> F64 { cell.to_float() else panic("the cell holds a number") }
+
+// Checks SPEC.md's rules as the engineer would, from the school and the printed text alone.
+fn expect_rules_hold(site: School, report: Report) {
+  sections = report.text.split_text("\n\n").map(section => "{section}")
+  share = number(sections[0].words().list()[10].trim_suffix("%"))
+  rooms = rows_of(sections[1].lines()[1..], 7)
+  airs = rows_of(sections[3].lines()[1..], 5)
+  coil_lines = sections[4].lines()
+  coil_rows = rows_of(coil_lines[1..coil_lines.size - 1], 6)
+  expect rooms.size == site.rooms.size and airs.size == 5 and coil_rows.size == site.coil.rows
+
+  var missed = List<Text>()
+  for at, room in site.rooms {
+    cells = rooms[at]
+    (temperature, humidity, fresh) = (number(cells[1]), number(cells[2]), number(cells[4]))
+    expect cells[0] == room.name.words().list().join(" ") and humidity <= 100.0
+    expect fresh >= F64(room.pupils * site.pupil.fresh_air_lps.units) / 10.0
+    expect fresh <= number(cells[3]) * share / 100.0
+
+    var faults = List<Text>()
+    if temperature < F64(site.comfort.min_c) { faults.push("too cold") }
+    if temperature > F64(site.comfort.max_c) { faults.push("too warm") }
+    if humidity < F64(site.comfort.min_humidity_percent) { faults.push("too dry") }
+    if humidity > F64(site.comfort.max_humidity_percent) { faults.push("too damp") }
+    if not faults.is_empty() { missed.push("  {room.name}: {faults.join(" and ")}") }
+  }
+
+  expect sections[2].lines()[1..].join("\n") == missed.join("\n")
+  expect report.is_comfortable == missed.is_empty()
+  expect airs.all(cells => number(cells[2]) <= 100.0)
+  for at, cells in coil_rows {
+    expect cells[0] == "{at + 1}" and number(cells[4]) <= 100.0
+    expect cells[1] == "wet" or (cells[1] == "dry" and cells[5] == "0.00")
+  }
+}
+
+test "the printed text keeps the rules, with dry rows and names of any width" {
+  site = School {
+    ..school_of([classroom("华文 1A", 12_000), classroom(" a  b", 0), classroom("Café 2", 11_000)]),
+    outdoor: Outdoor { temperature_c: 36, humidity_percent: 25 },
+    coil: Coil { rows: 8, face_area_m2: 0.8, water_lps: 1.5 },
+  }
+
+  report = report_of(site, 13, [500, 481, 700])
+  expect report.text.contains("  dry  ") and report.text.contains("  wet  ")
+  expect not report.is_comfortable
+  expect_rules_hold(site, report)
+}
+
+test "the printed text keeps the rules for any school" (drawn: School) {
+  set_time_limit(120s)
+  grid = Grid { supplies: [5, 15, 25, 40, drawn.outdoor.temperature_c], shares: [1, 40, 100] }
+
+  // Most drawn schools are refused for a duct, so each is also tried with ducts that are too big.
+  roomy = School {
+    ..drawn,
+    rooms: drawn.rooms.map(room => Room {
+      ..room,
+      max_airflow_lps: 100_000,
+      extra_fresh_air_lps: 0,
+    }),
+  }
+
+  for site in [drawn, roomy] {
+    plan = search.best_plan(site, grid) catch _refusal { continue }
+    expect_rules_hold(site, Report.of(plan))
+  }
 }

@@ -241,6 +241,11 @@ const max_rounds = 6
 fn plans_at(site: School, setting: Setting) -> List<Candidate> {
   claim every tried in result { tried.plan.site == site and tried.plan.setting == setting }
 
+  // No plan that works is left out.
+  claim every circuit.balance(_, _, _) returned plan {
+    any tried in result { identical(tried.plan, plan) }
+  }
+
   claim result.is_empty()
     == not (least_airflows(site, setting.share) is some(airflows)
       and first_plan(site, setting, airflows) succeeds)
@@ -249,11 +254,11 @@ fn plans_at(site: School, setting: Setting) -> List<Candidate> {
   var latest = first_plan(site, setting, least) catch _obstacle { return [] }
   var plans: List<Candidate> = [Candidate(latest)]
   for _ in 0..max_rounds {
-    rooms = room_choices(site, setting.share, least, latest.state.supply)
+    rooms = room_choices(site, setting.share, least, latest.state.supply, units.max_airflow)
     wanted = rooms.map(choices => choices[choices.size - 1].airflow)
     if wanted == latest.airflows { break }
     latest = circuit.balance(site, setting, wanted) catch _obstacle {
-      return plans + rationed_plans(site, setting, least, rooms, latest.airflow(), total(wanted))
+      return plans + rationed_plans(site, setting, least, rooms, latest, total(wanted))
     }
 
     plans.push(Candidate(latest))
@@ -278,31 +283,41 @@ fn first_plan(site: School, setting: Setting, least: [Airflow]) -> Plan {
 // The coil's limit is found to one part in this many, which is finer than a damper's step.
 const limit_precision = 400
 
-// The coil can cool a total of `fitted` L/s, but not the `wanted` total. This halves the gap until
-// it finds the coil's limit, and returns each plan that works on the way.
+// The coil can cool the `fitted` plan's air, but not a total of `wanted` L/s. This halves the gap
+// until it finds the coil's limit, and returns each plan that works on the way.
 fn rationed_plans(
   site: School,
   setting: Setting,
   least: [Airflow],
   take first_choices: List<Choices>,
-  fitted: Int,
+  fitted: Plan,
   wanted: Int,
 ) -> List<Candidate> {
+  from site
   proved require circuit.are_allowed(site, setting.share, least)
   proved require are_all_allowed(site, setting.share, first_choices)
   claim every tried in result { tried.plan.site == site and tried.plan.setting == setting }
+  claim every circuit.balance(_, _, _) returned plan {
+    any tried in result { identical(tried.plan, plan) }
+  }
 
-  var plans = List<Candidate>(), rooms = first_choices, fits = fitted, too_much = wanted
+  var plans = List<Candidate>(), rooms = first_choices, supply = fitted.state.supply
+  var fits = fitted.airflow(), too_much = wanted
   while too_much - fits > max(fits / limit_precision, 1) {
     limit = (fits + too_much) / 2
     airflows = rationing.share_out(rooms, limit)
     plan = circuit.balance(site, setting, airflows) catch _obstacle {
       too_much = limit
+      if site.rooms.any(room => room.max_airflow_lps > too_much) {
+        rooms = room_choices(site, setting.share, least, supply, too_much)
+      }
+
       continue
     }
 
     fits = limit
-    rooms = room_choices(site, setting.share, least, plan.state.supply)
+    supply = plan.state.supply
+    rooms = room_choices(site, setting.share, least, supply, too_much)
     plans.push(Candidate(plan))
   }
 
@@ -341,12 +356,21 @@ spec fn are_all_allowed(site: School, share: Share, rooms: [Choices]) -> Bool {
   }
 }
 
-fn room_choices(site: School, share: Share, least: [Airflow], supply: air.Air) -> List<Choices> {
+// A duct that's bigger than `ceiling` is treated as that size, which makes its damper's steps
+// finer.
+fn room_choices(
+  site: School,
+  share: Share,
+  least: [Airflow],
+  supply: air.Air,
+  ceiling: Int,
+) -> List<Choices> {
   proved require circuit.are_allowed(site, share, least)
   claim are_all_allowed(site, share, result)
 
   List.filled_by(site.rooms.size, at => {
     room = site.rooms[at]
-    Zone(site, room).choices(supply, least[at], room.max_airflow_lps)
+    most = ceiling.clamp(least[at], room.max_airflow_lps)
+    Zone(site, room).choices(supply, least[at], most)
   })
 }

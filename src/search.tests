@@ -197,3 +197,12 @@ test "a supply is refused as too cold just when no pair of airflows can have it"
   expect best_by_brute_force(site, Grid { supplies: [supplies[at - 1]], shares }) == nothing_found
   expect best_by_brute_force(site, Grid { supplies: [supplies[at]], shares }) != nothing_found
 }
+
+test "a room gets what the coil can cool, even if that's less than a step of its damper" {
+  site = School {
+    ..school_of([Room { ..classroom("Hall", 4000), max_airflow_lps: 100_000 }]),
+    coil: Coil { rows: 6, face_area_m2: 0.4, water_lps: 1 },
+  }
+
+  expect Rank.of(best_plan(site, Grid { supplies: [13], shares: [100] })).rooms_missed == 0
+}

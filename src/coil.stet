@@ -112,6 +112,7 @@ fn Exchanger.cross_row(self, entering: Air, water: F64) -> Row {
   prove on_fins >= 0.0
   prove moisture - on_fins <= moisture
   prove leaving.moisture <= moisture
+
   lost = moisture - leaving.moisture
   prove 0.0 <= lost <= 1e7
   drained = @air_kg_per_s * lost

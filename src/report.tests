@@ -1,7 +1,7 @@
 import ./circuit { Setting }
 import ./coil { Coil }
 import ./samples { classroom, school_of }
-import ./school { Outdoor, Pupil, Room, School }
+import ./school { Outdoor, Plant, Pupil, Room, School }
 import ./search { Grid }
 
 fn report_of(site: School, supply_c: units.Celsius, airflows: [Airflow]) -> Report {
@@ -86,7 +86,28 @@ test "air that would be above saturation is shown at 100%, with its water" {
     expect text.lines().any(line => line.starts_with(name) and line.words().has("100.0"))
   }
 
-  expect text.contains("Drained from the mixing box") and text.contains("Condensed in the rooms")
+  plan = circuit.balance(site, Setting { supply_c: 13, share: 50 }, [500])
+  expect figures(text, "Drained from the mixing box")[0].is_near(3600.0 * plan.fog_water(), 0.005)
+  expect figures(text, "Condensed in the rooms")[0].is_near(3600.0 * plan.room_water(), 0.005)
+}
+
+// Returns the numbers on the line that starts with this label.
+fn figures(text: Str, label: Str) -> List<F64> {
+  lines = text.lines()
+  line = lines.first_where(line => line.starts_with(label)) else panic("the label is printed")
+  line.trim_prefix(label).words().map(word => number(word))
+}
+
+test "electricity follows the school's own plant" {
+  site = School {
+    ..school_of([classroom("1A", 5000)]),
+    plant: Plant { chiller_cop: 2.5, fan_w_per_lps: 2, hours_per_day: 10 },
+  }
+
+  plan = circuit.balance(site, Setting { supply_c: 13, share: 50 }, [500])
+  text = Report.of(plan).text
+  expect figures(text, "Fan") == [1.0, 10.0]
+  expect figures(text, "Chiller")[0].is_near(plan.cooling_w() / 2500.0, 0.005)
 }
 
 // Returns the cells of a table's rows. Only the first cell of a row can have spaces in it.

@@ -53,6 +53,8 @@ pub fn Rank.of(plan: Plan) -> Rank {
     == plan.state.rooms.count(room => not plan.site.comfort.allows(Reading.of(room.air)))
   claim if result.rooms_missed == 0 { result.distance == 0 }
   claim result.reheat_w == to_whole(plan.state.rooms.sum(room => room.reheat_w))
+  claim result.electricity_mw
+    == to_whole(1000.0 * (plan.chiller_w() + plan.fan_w() + plan.reheat_w()))
 
   distances = plan.state.rooms.map(room => plan.site.comfort.distance(Reading.of(room.air)))
   Rank {

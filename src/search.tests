@@ -94,6 +94,19 @@ test "a coil that's too small for six rooms still suits four of them" {
   expect rank.rooms_missed == 2 and rank.distance <= 220
 }
 
+test "airflows are chosen again when they change the supply's moisture" {
+  set_time_limit(120s)
+
+  // With so few rows, more air leaves the coil drier, since it needs colder water.
+  site = School {
+    ..school_of([classroom("Sunny", 4500), Room { ..classroom("Leaky", 500), leak_lps: 40 }]),
+    coil: Coil { rows: 2, face_area_m2: 0.8, water_lps: each(2.0, 3.0) },
+  }
+
+  grid = Grid { supplies: [each(18.5, 19.0)], shares: [60] }
+  expect score(best_plan(site, grid)).0 <= best_by_brute_force(site, grid).0
+}
+
 test "no one setting beats the search over all of them" {
   site = two_rooms()
   grid = coarse_grid()
@@ -168,6 +181,10 @@ test "a school with no plan is refused, with the reason" {
     coarse_grid(),
   ) fails :duct_too_small("1A", 808)
   expect best_plan(school_of([classroom("Kiln", 100_000)]), coarse_grid()) fails :overheats("Kiln")
+  three_rooms = school_of([classroom("1A", 0), classroom("Kiln", 100_000), classroom("1B", 0)])
+  expect best_plan(three_rooms, coarse_grid()) fails :overheats("Kiln")
+  too_cold = Grid { supplies: [6.7, 6.8], shares: [100] }
+  expect best_plan(two_rooms(), too_cold) fails :no_setting(6.8, :too_weak)
   expect best_plan(two_rooms(), Grid.at_supply(6.8)) fails :no_setting(6.8, :too_weak)
   expect best_plan(two_rooms(), Grid.at_supply(55)) fails :no_setting(55, :needs_heating)
 }

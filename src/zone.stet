@@ -132,6 +132,8 @@ pub fn Zone.choices(self, supply: Air, least: Airflow, most: Airflow) -> Choices
 
 pub fn Zone.choice(self, supply: Air, airflow: Airflow) -> Choice {
   claim result.airflow == airflow and result.distance >= 0 and result.reheat_w >= 0.0
+  claim result.overheats == @condition(supply, airflow).overheats()
+  claim (result.distance == 0) == @comfort.allows(Reading.of(@condition(supply, airflow).air))
 
   condition = @condition(supply, airflow)
   Choice {

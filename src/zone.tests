@@ -27,6 +27,20 @@ test "a damp room is reheated until it's dry enough, but not past the top of its
   expect zone.condition(Air.at_humidity(20.0, 0.95), 800).air.temperature.is_near(26.0, 1e-9)
 }
 
+test "the reheater works to the school's own range" {
+  room = classroom("1A", 0)
+  range = Comfort { min_c: 21, max_c: 28, min_humidity_percent: 30, max_humidity_percent: 55 }
+  zone = Zone(School { ..school_of([room]), comfort: range }, room)
+  expect Reading.of(zone.condition(Air.at_humidity(8.0, 0.95), 400).air).temperature == 21
+  expect Reading.of(zone.condition(supply, 400).air).humidity == 55
+  expect Reading.of(zone.condition(Air.at_humidity(20.0, 0.95), 400).air).temperature == 28
+}
+
+test "a reheater that's too small gives all that it has" {
+  zone = zone_of(Room { ..classroom("1A", 0), max_reheat_w: 700 })
+  expect zone.condition(supply, 400).reheat_w == 700.0
+}
+
 test "without a reheater, a shaded room is cold and damp at once" {
   zone = zone_of(Room { ..classroom("1A", 0), max_reheat_w: 0 })
   expect Comfort {}.faults(Reading.of(zone.condition(supply, 400).air)) == [:cold, :damp]

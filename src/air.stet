@@ -77,6 +77,7 @@ pub fn Air.dew_point(self) -> F64 { saturation_temperature(@vapor_pressure) }
 
 pub fn Air.humidity(self) -> F64 {
   claim 0.0 <= result <= 1.0
+  claim (result * saturation_pressure(@temperature)).is_near(@vapor_pressure, 0.001)
 
   @vapor_pressure / saturation_pressure(@temperature)
 }

@@ -38,6 +38,10 @@ fn main() -> u8 {
       }
   }
 
+  // A school that can be read is searched, and a plan that's found is written.
+  claim after school.read(_) returned _ { search.best_plan called }
+  claim after search.best_plan(_, _) returned _ { io.write_stdout called }
+
   // All that's written is the report of the plan that was found, and the exit code is its verdict.
   claim io.write_stdout.calls.size <= 1
   claim before io.write_stdout(text) {

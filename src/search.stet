@@ -51,6 +51,8 @@ pub fn Rank.of(plan: Plan) -> Rank {
   claim result.overheats == any room in plan.state.rooms { room.air.temperature > 60.0 }
   claim result.rooms_missed
     == plan.state.rooms.count(room => not plan.site.comfort.allows(Reading.of(room.air)))
+  claim result.distance
+    == plan.state.rooms.sum(room => plan.site.comfort.distance(Reading.of(room.air)))
   claim if result.rooms_missed == 0 { result.distance == 0 }
   claim result.reheat_w == to_whole(plan.state.rooms.sum(room => room.reheat_w))
   claim result.electricity_mw
@@ -76,6 +78,9 @@ pub fn Rank.beats(self, other: Rank) -> Bool {
   }
 
   claim if not @overheats and @rooms_missed < other.rooms_missed { result }
+  claim if result and not other.overheats {
+    @rooms_missed < other.rooms_missed or @distance < other.distance or @reheat_w <= other.reheat_w
+  }
 
   (@overheats, @rooms_missed, @distance, @reheat_w, @electricity_mw)
     < (other.overheats, other.rooms_missed, other.distance, other.reheat_w, other.electricity_mw)

@@ -84,6 +84,9 @@ pub data Choice { airflow: Airflow, overheats: Bool, distance: Int, reheat_w: F6
 
 pub fn Choice.beats(self, other: Choice) -> Bool {
   claim if not @overheats and @distance <= other.distance and @reheat_w < other.reheat_w { result }
+  claim if result and not other.overheats {
+    @distance < other.distance or @reheat_w < other.reheat_w
+  }
 
   (@overheats, @distance, @reheat_w) < (other.overheats, other.distance, other.reheat_w)
 }

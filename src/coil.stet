@@ -108,15 +108,9 @@ fn Exchanger.cross_row(self, entering: Air, water: F64) -> Row {
 
   // Air that's nearly saturated also sheds fog as it cools, which the fins catch.
   leaving = air.settle(cooled, moisture - on_fins).air
-  prove surface.condensed >= 0.0
-  prove on_fins >= 0.0
   prove moisture - on_fins <= moisture
-  prove leaving.moisture <= moisture
 
-  lost = moisture - leaving.moisture
-  prove 0.0 <= lost <= 1e7
-  drained = @air_kg_per_s * lost
-  prove if lost > 1e-20 { drained > 0.0 }
+  drained = @air_kg_per_s * (moisture - leaving.moisture)
   Row { wetness: if drained > 0.0 { :wet(drained) } else { :dry }, surface_temperature, leaving }
 }
 

@@ -6,16 +6,21 @@
   to save a little reheating.
 - **What if no plan suits every room?** The plan with the fewest rooms outside their range wins,
   and then the one whose rooms are nearest to it. Reheating only counts after that.
+  When the coil is too small, this can leave one room much hotter so that another is just inside
+  its range. The owner may prefer to spread the discomfort.
 - **How is the coil controlled?** SPEC.md doesn't say. Here its water flow is steady, and a mixing
   valve sets the water's temperature. A coil with a throttling valve would have other rows wet.
 
 ## Rules that must always hold
 1. No room's fresh air is cut below its pupils' allowance.
 2. Air is never reported above saturation.
-3. Every coil row is labeled either wet or dry, and only a wet row drains water.
+3. Every coil row is labeled either wet or dry, only a wet row drains water, and a dry row leaves
+   the air's moisture as it was.
 4. Every room that misses its comfort range is listed once, and no other room is listed.
 5. No heat or water appears or vanishes: what enters the school leaves it.
 6. Of the plans that were tried, none is as comfortable as the reported one with less reheating.
+7. The search never refuses a school for which it found a plan that keeps every room to 60 °C.
+8. After a report, the exit code is 0 just when no room is listed.
 
 ## Other rules
 - The supply temperature is the air's as it leaves the coil. The fan then warms it.

@@ -9,8 +9,10 @@ The rooms share one cooling coil and one fan, and each has a damper and an elect
 
 The first run tries each supply temperature, a tenth of a degree apart, with each whole percentage
 of outdoor air. For each pair it chooses the rooms' airflows, and solves the loop of return air,
-mixing, condensation and supply. `--supply` tries just one temperature, to show what it would cost.
-The file can be `-` for standard input. On four cores, 4 rooms take 2 seconds and 400 take 45.
+mixing, condensation and supply. If the coil can't cool all the air that the rooms want, it rations
+the air to make as many of them comfortable as it can. `--supply` tries just one temperature, to show
+what it would cost. The file can be `-` for standard input. On four cores, 4 rooms take about a
+second and 400 take 25.
 
 The report begins like this. It goes on to the air around the loop, each coil row (wet or dry), the
 water drained and the electricity used.
@@ -26,7 +28,7 @@ water drained and the electricity used.
     Every room is within 23.0 to 26.0 °C and 40.0 to 65.0% RH.
 
 It exits with 0 if every room is comfortable, 1 if some are listed as missing their range, 2 for bad
-input, 3 if there's no plan at all (it says why), and 4 if the output was lost.
+input, 3 if no plan is found (it says why), and 4 if the output was lost.
 
 ## The school's file
 It's JSON, like [examples/school.json](examples/school.json). A field with no default is required.
@@ -58,21 +60,48 @@ The model is a steady state at sea level, with well-mixed rooms. The coil's cond
 ones, and haven't been compared with a real coil, so set `fin_w_per_k_m2` to match your data sheet.
 
 ## What's proved, and what's only tested
-Proved, for every input:
-- In every plan, each room gets at least its pupils' allowance of fresh air, through a duct that's
-  big enough. The figure for its line of the report is never below the allowance, or above what the
-  room gets.
-- No air in the model holds more vapor than the saturation formula allows. The formula itself is
-  only tested, against published tables.
-- A plan has one result for each coil row, and each is labeled either wet or dry. A row is made wet
-  only if it drains water.
-- The list of misses has each room whose reading is outside the comfort range once, and no other.
+Proved, for every run that isn't stopped by one of the checks further down:
+- **Fresh air.** In every plan, each room gets at least its pupils' allowance, through a duct that's
+  big enough. The figure under "Fresh L/s" is never below the allowance, or above what the room gets.
+- **Saturation.** No air in the model has a higher vapor pressure than the saturation formula
+  allows, and no figure under "RH %" is above 100. The formula itself is only tested, against
+  published tables.
+- **Coil rows.** The report has one line for each row, labeled either wet or dry. A dry row leaves
+  the air's moisture as it was, to 1e-20 kg/kg. A wet row drains some water, which is just what the
+  air lost in it.
+- **Misses.** The report's list has one line for each room whose reading is outside the comfort
+  range, and none for any other.
+- **The least reheating, of the plans tried.** No plan that the search tries is as comfortable as
+  the reported one with less reheating, to the nearest watt, or misses fewer rooms. That leaves out
+  plans that take a room past 60 °C, which are never reported. No supply temperature or share is
+  skipped. For a given supply, no step of a room's damper suits it better than the one it asks for.
+- **Refusals.** A school is refused for a duct just when one can't carry its room's fresh air, and
+  that room is named. The search only refuses for another reason if it found no plan at any setting,
+  or only plans that overheat. The reason that it then gives is only tested.
+- **A plan's figures are its own.** Its rooms, mix and coil are worked out from its own airflows and
+  setting, each from the air that the part before it gives. The formulas for them are only tested.
+- **The output.** Apart from help, all that's printed is the report of the plan that was found. Once
+  it's written, the exit code is 0 if every room is comfortable, and 1 if not.
 
-Checked on every run: that no humidity in the report is above 100%, that the coil reaches the supply
-temperature, and that the loop closes.
+The proofs about tables stop at which cell goes under which heading. Lining the cells up is only
+tested, by reading the rules back from the reports of generated schools.
+
+Checked on every run, with a panic if one fails: that the coil reaches the supply temperature, that
+the loop closes, and that the air's temperature, moisture and saturation pressure are numbers in a
+sane range.
 
 Only tested:
-- That heat and water balance, and that a row is wet just when it's below the air's dew point.
-- That the search finds the least reheating. It's compared with brute force on two-room schools. It
-  works in steps, and chooses each room's airflow separately, so a slightly better plan may exist.
-- Reading the file, and laying the figures out as text.
+- That heat and water balance over the whole school, and that a row is wet just when it's below the
+  air's dew point.
+- That the plans tried include a good one, and that a supply which is refused as too cold has no
+  plan. Both are compared with brute force on two-room schools, with coils that are big enough and
+  too small.
+- Reading the command line and the file, and the figures for water and electricity.
+
+A better plan than the reported one can exist, even with fewer rooms missed:
+- A damper moves in steps of about 1% of `max_airflow_lps`, so a duct that's entered as far bigger
+  than it is makes the search coarse.
+- Each room's airflow is chosen for the supply as it stands. The search doesn't foresee that
+  another airflow would make the supply drier or damper, which matters most with few rows.
+- A supply that's warmer than outdoors is refused if it fails both on the least air and on the most,
+  though some mix of the two might hold it.

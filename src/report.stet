@@ -5,7 +5,7 @@ import ./circuit { Plan }
 import ./coil { Row }
 import ./comfort { Comfort, Reading }
 import ./fresh_air
-import ./units { Airflow, Percent, Tenths, to_tenths }
+import ./units { Airflow, Tenths, to_tenths }
 
 pub data RoomLine {
   name: Text,
@@ -151,9 +151,12 @@ fn miss_line(range: Comfort, line: RoomLine) -> Text {
 }
 
 fn air_table(plan: Plan) -> Table {
-  claim every at in 0..result.rows.size {
-    any humidity: Percent { result.shows(at, "RH %", "{humidity}") }
-  }
+  claim result.rows.size == 5
+    and result.shows(0, "RH %", "{Reading.of(plan.site.outdoor.air()).humidity}")
+    and result.shows(1, "RH %", "{Reading.of(plan.state.returned).humidity}")
+    and result.shows(2, "RH %", "{Reading.of(plan.state.mixed.air).humidity}")
+    and result.shows(3, "RH %", "{Reading.of(plan.state.cooling.leaving).humidity}")
+    and result.shows(4, "RH %", "{Reading.of(plan.state.supply).humidity}")
 
   Table {
     headings: ["Air", "°C", "RH %", "Dew point °C", "g/kg"],

@@ -223,3 +223,16 @@ test "a room gets what the coil can cool, even if that's less than a step of its
 
   expect Rank.of(best_plan(site, Grid { supplies: [13], shares: [100] })).rooms_missed == 0
 }
+
+test "a duct that's far bigger than it need be costs no reheating" {
+  site = school_of([Room { ..classroom("Hall", 4000), max_airflow_lps: 99_999 }])
+  rank = Rank.of(best_plan(site, Grid { supplies: [14], shares: [100] }))
+  expect rank.rooms_missed == 0 and rank.reheat_w == 0
+}
+
+test "a small room on an ordinary duct gets the trickle that suits it" {
+  // 50 W keeps the store in its range on 4 or 5 L/s.
+  store = Room { name: "Store", pupils: 0, max_airflow_lps: 800, heat_w: 50, max_reheat_w: 0 }
+  site = school_of([classroom("1A", 4000), store])
+  expect Rank.of(best_plan(site, Grid.at_supply(14))).rooms_missed == 0
+}

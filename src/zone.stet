@@ -112,6 +112,13 @@ pub fn Zone.choices(self, supply: Air, least: Airflow, most: Airflow) -> Choices
     }
   }
 
+  // However big the duct, the airflows that suit the room better never fill a band that's 2% wide.
+  claim every airflow in least..=most {
+    any near in least..=airflow {
+      50 * (airflow - near) <= near and not @choice(supply, near).beats(result[result.size - 1])
+    }
+  }
+
   var best = @choice(supply, least)
   var choices: List<Choice> = [best]
   for steps in 0..damper_steps {

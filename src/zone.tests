@@ -88,3 +88,21 @@ test "a reheater keeps to its size, and never makes a room too warm" (
   if room.max_reheat_w is some(limit) { expect condition.reheat_w <= F64(limit) }
   if condition.reheat_w > 0.0 { expect condition.air.temperature <= 26.0 + 1e-6 }
 }
+
+type Pupils = Int where 0 <= it <= 40
+type Heat = Int where 20 <= it <= 6000
+
+test "a room gets the least whole airflow that suits it without reheating, on any duct" (
+  pupils: Pupils,
+  heat_w: Heat,
+  most: Airflow,
+) {
+  zone = zone_of(Room { name: "1A", pupils, heat_w, max_airflow_lps: most })
+  for airflow in 1..=min(most, 1000) {
+    condition = zone.condition(supply, airflow)
+    if condition.reheat_w == 0.0 and Comfort {}.faults(Reading.of(condition.air)).is_empty() {
+      expect zone.choices(supply, 1, most).last()?.airflow == airflow
+      break
+    }
+  }
+}

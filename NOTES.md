@@ -28,8 +28,8 @@
 - A room whose duct can't carry its fresh air, even with nothing but outdoor air, gets the whole
   school refused.
 - An empty room still gets 1 L/s, and the supply always has at least 1% outdoor air.
-- Airflows are whole litres a second, tried in steps of about 1% of the room's greatest, or of
-  what the coil can cool if that's less and the air is rationed.
+- Airflows are whole litres a second, tried in steps of 2% and then to the litre around the best
+  step. A room that can be comfortable with no reheating asks for the least air that does that.
 - If the coil can't cool all the air that the rooms want, each gets its fresh air first. The rest
   goes to keep rooms under 60 °C, then to the rooms that need least to be comfortable, and then
   wherever a litre does the most good.

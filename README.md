@@ -17,11 +17,11 @@ second and 400 take 25.
 The report begins like this. It goes on to the air around the loop, each coil row (wet or dry), the
 water drained and the electricity used.
 
-    Supply 1180 L/s at 12.3 °C off the coil, with 100% outdoor air.
+    Supply 1173 L/s at 12.3 °C off the coil, with 100% outdoor air.
 
     Room         °C  RH %  Air L/s  Fresh L/s  Needs L/s  Reheat W
-    1A west    26.0  46.5      540      540.0      180.0         0
-    1B         25.9  50.4      320      320.0      200.0         0
+    1A west    26.0  46.5      538      538.0      180.0         0
+    1B         26.0  50.1      315      315.0      200.0         0
     1C shaded  25.4  64.6      200      200.0      200.0         0
     Music      26.0  65.0      120      120.0      120.0        22
 
@@ -74,7 +74,8 @@ Proved, for every run that isn't stopped by one of the checks further down:
 - **The least reheating, of the plans tried.** No plan that the search tries is as comfortable as
   the reported one with less reheating, to the nearest watt, or misses fewer rooms. That leaves out
   plans that take a room past 60 °C, which are never reported. No supply temperature or share is
-  skipped. For a given supply, no step of a room's damper suits it better than the one it asks for.
+  skipped. For a given supply, a room's airflow is chosen in steps of at most 2% of that airflow,
+  whatever its duct: no band of airflows that wide all suit it better than the one it asks for.
 - **Refusals.** A school is refused for a duct just when one can't carry its room's fresh air, and
   that room is named. The search only refuses for another reason if it found no plan at any setting,
   or only plans that overheat. The reason that it then gives is only tested.
@@ -99,8 +100,8 @@ Only tested:
 - Reading the command line and the file, and the figures for water and electricity.
 
 A better plan than the reported one can exist, even with fewer rooms missed:
-- A damper moves in steps of about 1% of `max_airflow_lps`, so a duct that's entered as far bigger
-  than it is makes the search coarse.
+- Single litres are only tried around a room's best step, so a narrow band of better airflows
+  elsewhere can be missed.
 - Each room's airflow is chosen for the supply as it stands. The search doesn't foresee that
   another airflow would make the supply drier or damper, which matters most with few rows.
 - A supply that's warmer than outdoors is refused if it fails both on the least air and on the most,

@@ -69,16 +69,6 @@ fn Zone.wanted_temperature(self, moisture: F64) -> F64 {
   min(max(dry_enough, F64(@comfort.min_c)), F64(@comfort.max_c))
 }
 
-// A damper moves in steps of about 1% of its room's greatest airflow.
-const damper_steps = 100
-
-fn opening(least: Airflow, most: Airflow, steps: Int) -> Airflow {
-  require 0 <= steps <= damper_steps
-  claim if steps == damper_steps { result == most }
-
-  min(least + steps * most.ceil_div(damper_steps), most)
-}
-
 // An airflow for a room, and how the room fares on it.
 pub data Choice { airflow: Airflow, overheats: Bool, distance: Int, reheat_w: F64 }
 
@@ -91,11 +81,12 @@ pub fn Choice.beats(self, other: Choice) -> Bool {
   (@overheats, @distance, @reheat_w) < (other.overheats, other.distance, other.reheat_w)
 }
 
+fn Choice.is_perfect(self) -> Bool { not @overheats and @distance == 0 and @reheat_w == 0.0 }
+
 pub type Choices = List<Choice> where not it.is_empty()
 
-// Returns the steps of the damper that suit the room better than any with less air, in order. So
-// the last brings it nearest to its range, and then has the least reheating. It tries every step,
-// since more air can make a room either drier or damper.
+// Returns rising airflows that each suit the room better than the one before. So the last brings it
+// nearest to its range, and then has the least reheating.
 pub fn Zone.choices(self, supply: Air, least: Airflow, most: Airflow) -> Choices {
   require least <= most
   claim every choice in result { least <= choice.airflow <= most }
@@ -105,39 +96,101 @@ pub fn Zone.choices(self, supply: Air, least: Airflow, most: Airflow) -> Choices
     result[at].airflow > result[at - 1].airflow and result[at].beats(result[at - 1])
   }
 
-  // No step of the damper suits the room better than the last choice.
-  claim every steps in 0..=damper_steps {
-    if @choice(supply, opening(least, most, steps)) returns choice {
-      not choice.beats(result[result.size - 1])
-    }
-  }
-
   // However big the duct, the airflows that suit the room better never fill a band that's 2% wide.
   claim every airflow in least..=most {
-    any near in least..=airflow {
-      50 * (airflow - near) <= near and not @choice(supply, near).beats(result[result.size - 1])
-    }
+    @is_as_good_as_near(supply, result[result.size - 1], least, airflow)
   }
 
-  var best = @choice(supply, least)
+  // Every step is tried, since more air can make a room either drier or damper.
+  var best = @choice(supply, least), airflow = least
   var choices: List<Choice> = [best]
-  for steps in 0..damper_steps {
+  while airflow < most and not best.is_perfect() {
     invariant choices.size > 0 and identical(best, choices[choices.size - 1])
-    invariant best.airflow <= opening(least, most, steps)
-    invariant every done in 0..=steps {
-      not @choice(supply, opening(least, most, done)).beats(best)
+    invariant least <= best.airflow <= airflow <= most
+    invariant every at in 0..choices.size - 1 {
+      best.beats(choices[at]) and not choices[at].is_perfect()
     }
 
-    is_perfect = not best.overheats and best.distance == 0 and best.reheat_w == 0.0
-    if is_perfect or opening(least, most, steps) == most { break }
-    choice = @choice(supply, opening(least, most, steps + 1))
+    invariant every passed in least..min(airflow + step_from(airflow), most + 1) {
+      @is_as_good_as_near(supply, best, least, passed)
+    }
+
+    airflow = min(airflow + step_from(airflow), most)
+    choice = @choice(supply, airflow)
     if choice.beats(best) {
       best = choice
       choices.push(choice)
     }
   }
 
+  tuned = @fine_tune(supply, best, least, most)
+  prove every passed in least..=most { @is_as_good_as_near(supply, best, least, passed) }
+  prove every passed in least..=most { @is_as_good_as_near(supply, tuned, least, passed) }
+  while choices.last() is some(last) and last.airflow >= tuned.airflow {
+    invariant every at in 1..choices.size {
+      choices[at].airflow > choices[at - 1].airflow and choices[at].beats(choices[at - 1])
+    }
+
+    invariant every choice in choices { choice.airflow >= tuned.airflow or tuned.beats(choice) }
+
+    _ = choices.pop()
+  }
+
+  choices.push(tuned)
   choices
+}
+
+// `best` leaves nothing to improve, or is as good as some airflow that's at most 2% below this one.
+spec fn Zone.is_as_good_as_near(
+  self,
+  supply: Air,
+  best: Choice,
+  least: Airflow,
+  airflow: Airflow,
+) -> Bool {
+  if not best.overheats and best.distance == 0 and best.reheat_w == 0.0 { return true }
+  any near in least..=airflow {
+    50 * (airflow - near) <= near and not @choice(supply, near).beats(best)
+  }
+}
+
+// A damper's step is 2% of the airflow itself, so a bigger duct doesn't make it coarser.
+fn step_from(airflow: Airflow) -> Int { max(airflow / 50, 1) }
+
+// Looks between the steps on either side of `start`, by halves. Of the airflows that are perfect,
+// it takes the least.
+fn Zone.fine_tune(self, supply: Air, start: Choice, least: Airflow, most: Airflow) -> Choice {
+  proved require least <= start.airflow <= most and identical(start, @choice(supply, start.airflow))
+  proved require start.distance >= 0 and start.reheat_w >= 0.0
+  claim least <= result.airflow <= most and identical(result, @choice(supply, result.airflow))
+  claim result.improves_on(start)
+
+  var best = start, stride = step_from(start.airflow)
+  while stride > 1 {
+    invariant least <= best.airflow <= most and identical(best, @choice(supply, best.airflow))
+    invariant best.distance >= 0 and best.reheat_w >= 0.0
+    invariant best.improves_on(start)
+
+    stride = stride.ceil_div(2)
+    if best.airflow - stride >= least {
+      less = @choice(supply, best.airflow - stride)
+      if less.beats(best) or less.is_perfect() {
+        best = less
+        continue
+      }
+    }
+
+    if best.airflow + stride <= most {
+      more = @choice(supply, best.airflow + stride)
+      if more.beats(best) { best = more }
+    }
+  }
+
+  best
+}
+
+spec fn Choice.improves_on(self, start: Choice) -> Bool {
+  identical(self, start) or @beats(start) or (@is_perfect() and @airflow < start.airflow)
 }
 
 pub fn Zone.choice(self, supply: Air, airflow: Airflow) -> Choice {

@@ -70,7 +70,7 @@ test "a saturated room's reheater allows for the heat that condensing gives off"
 }
 
 test "the damper opens just far enough for a sunny room, and least for a shaded one" {
-  // 5800 W needs 393 L/s to stay within 12 K of the supply, and the steps are of 8 L/s.
+  // 5800 W needs 391.3 L/s to stay within 12.05 K of the supply, and so to read 26.0 °C.
   expect zone_of(classroom("1A", 4000)).choices(supply, 240, 800).last()?.airflow == 392
   expect zone_of(classroom("1A", 0)).choices(supply, 240, 800).last()?.airflow == 240
   expect zone_of(classroom("1A", 40_000)).choices(supply, 241, 800).last()?.airflow == 800

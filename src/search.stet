@@ -261,7 +261,7 @@ fn plans_at(site: School, setting: Setting) -> List<Candidate> {
   var latest = first_plan(site, setting, least) catch _obstacle { return [] }
   var plans: List<Candidate> = [Candidate(latest)]
   for _ in 0..max_rounds {
-    rooms = room_choices(site, setting.share, least, latest.state.supply, units.max_airflow)
+    rooms = room_choices(site, setting.share, least, latest.state.supply)
     wanted = rooms.map(choices => choices[choices.size - 1].airflow)
     if wanted == latest.airflows { break }
     latest = circuit.balance(site, setting, wanted) catch _obstacle {
@@ -308,23 +308,18 @@ fn rationed_plans(
     any tried in result { identical(tried.plan, plan) }
   }
 
-  var plans = List<Candidate>(), rooms = first_choices, supply = fitted.state.supply
+  var plans = List<Candidate>(), rooms = first_choices
   var fits = fitted.airflow(), too_much = wanted
   while too_much - fits > max(fits / limit_precision, 1) {
     limit = (fits + too_much) / 2
     airflows = rationing.share_out(rooms, limit)
     plan = circuit.balance(site, setting, airflows) catch _obstacle {
       too_much = limit
-      if site.rooms.any(room => room.max_airflow_lps > too_much) {
-        rooms = room_choices(site, setting.share, least, supply, too_much)
-      }
-
       continue
     }
 
     fits = limit
-    supply = plan.state.supply
-    rooms = room_choices(site, setting.share, least, supply, too_much)
+    rooms = room_choices(site, setting.share, least, plan.state.supply)
     plans.push(Candidate(plan))
   }
 
@@ -363,21 +358,12 @@ spec fn are_all_allowed(site: School, share: Share, rooms: [Choices]) -> Bool {
   }
 }
 
-// A duct that's bigger than `ceiling` is treated as that size, which makes its damper's steps
-// finer.
-fn room_choices(
-  site: School,
-  share: Share,
-  least: [Airflow],
-  supply: air.Air,
-  ceiling: Int,
-) -> List<Choices> {
+fn room_choices(site: School, share: Share, least: [Airflow], supply: air.Air) -> List<Choices> {
   proved require circuit.are_allowed(site, share, least)
   claim are_all_allowed(site, share, result)
 
   List.filled_by(site.rooms.size, at => {
     room = site.rooms[at]
-    most = ceiling.clamp(least[at], room.max_airflow_lps)
-    Zone(site, room).choices(supply, least[at], most)
+    Zone(site, room).choices(supply, least[at], room.max_airflow_lps)
   })
 }

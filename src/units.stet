@@ -10,7 +10,7 @@ pub type Percent = Tenths where 0 <= it <= 100
 pub type Watts = Int where 0 <= it <= 1_000_000
 
 // Airflows are in litres a second, which names shorten to lps.
-pub const max_airflow = 100_000
+const max_airflow = 100_000
 pub type Airflow = Int where 1 <= it <= max_airflow
 
 pub fn total(airflows: [Airflow]) -> Int { airflows.sum(airflow => Int(airflow)) }

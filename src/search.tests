@@ -236,3 +236,18 @@ test "a small room on an ordinary duct gets the trickle that suits it" {
   site = school_of([classroom("1A", 4000), store])
   expect Rank.of(best_plan(site, Grid.at_supply(14))).rooms_missed == 0
 }
+
+test "rooms that swing between too much air and too little are given what lies between" {
+  site = school.read(`
+    {"outdoor": {"temperature_c": 24.9, "humidity_percent": 75}, "pupil": {"fresh_air_lps": 3.5},
+     "coil": {"rows": 6, "face_area_m2": 0.77, "water_lps": 1.83}, "rooms": [
+      {"name": "R0", "pupils": 30, "max_airflow_lps": 450, "heat_w": 5200, "walls_w_per_k": 80},
+      {"name": "R1", "pupils": 30, "max_airflow_lps": 1000, "heat_w": 1700},
+      {"name": "R2", "pupils": 30, "max_airflow_lps": 1000, "heat_w": 3300},
+      {"name": "R3", "pupils": 25, "max_airflow_lps": 1500, "heat_w": 700, "leak_lps": 10}]}
+    `)
+
+  // A long random search, over every whole airflow, got no lower than 4704 W.
+  rank = Rank.of(best_plan(site, Grid.at_supply(19.2)))
+  expect rank.rooms_missed == 1 and rank.reheat_w <= 4800
+}

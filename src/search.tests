@@ -251,3 +251,35 @@ test "rooms that swing between too much air and too little are given what lies b
   rank = Rank.of(best_plan(site, Grid.at_supply(19.2)))
   expect rank.rooms_missed == 1 and rank.reheat_w <= 4800
 }
+
+type Rows = Int where 3 <= it <= 8
+type Weather = Int where 25 <= it <= 33
+type Heat = Int where 0 <= it <= 3000
+type DampSupply = Tenths where 18 <= it <= 19.5
+
+// On such a supply, the room's airflow and the supply's moisture each depend most on the other.
+test "on a supply that's nearly too damp, no whole airflow suits a room with less reheating" (
+  rows: Rows,
+  outdoor_c: Weather,
+  heat_w: Heat,
+  supply_c: DampSupply,
+) {
+  set_time_limit(120s)
+  site = School {
+    ..school_of([Room { ..classroom("1A", heat_w), max_airflow_lps: 1500 }]),
+    outdoor: Outdoor { temperature_c: Celsius(outdoor_c), humidity_percent: 75 },
+    pupil: school.Pupil { fresh_air_lps: 3.5 },
+    coil: Coil { rows, face_area_m2: 0.3, water_lps: 0.8 },
+  }
+
+  setting = Setting { supply_c: Celsius(supply_c), share: 30 }
+  grid = Grid { supplies: [setting.supply_c], shares: [setting.share] }
+  (missed, _, reheat_w) = score(best_plan(site, grid))
+  for airflow in 350..=1500 {
+    plan = circuit.balance(site, setting, [Airflow(airflow)]) catch _ { continue }
+    (other_missed, _, other_reheat_w) = score(plan)
+
+    // A litre more costs up to 10 W, and the search may stop two litres over.
+    if other_missed == 0 { expect missed == 0 and reheat_w <= other_reheat_w + 20.0 }
+  }
+}

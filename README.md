@@ -95,8 +95,8 @@ Only tested:
 - That heat and water balance over the whole school, and that a row is wet just when it's below the
   air's dew point.
 - That the plans tried include a good one, and that a supply which is refused as too cold has no
-  plan. Both are compared with brute force on two-room schools, with coils that are big enough and
-  too small.
+  plan. Both are compared with brute force on schools of one or two rooms, with coils that are big
+  enough and too small.
 - Reading the command line and the file, and the figures for water and electricity.
 
 A better plan than the reported one can exist, even with fewer rooms missed:

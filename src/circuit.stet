@@ -107,7 +107,7 @@ fn go_around(
 }
 
 // All of the fan's power ends up in the air.
-fn after_fan(site: School, supply_c: Celsius, moisture: F64) -> Air {
+pub fn after_fan(site: School, supply_c: Celsius, moisture: F64) -> Air {
   fan_warming = F64(site.plant.fan_w_per_lps) / (kg_per_litre * specific_heat)
   air.settle(F64(supply_c) + fan_warming, moisture).air
 }

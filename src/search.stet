@@ -240,7 +240,8 @@ spec fn is_as_good(best: Candidate?, tried: Candidate) -> Bool {
 }
 
 // The rooms' airflows change the supply's moisture, which changes the airflows that suit them. That
-// usually settles in two or three rounds, but it can also swing between two steps of a damper.
+// usually settles in two or three rounds, but it can also swing between too much air and too
+// little.
 const max_rounds = 6
 
 // Returns the plans that are tried at one setting. There are none if a duct is too small to bring
@@ -262,13 +263,54 @@ fn plans_at(site: School, setting: Setting) -> List<Candidate> {
   var plans: List<Candidate> = [Candidate(latest)]
   for _ in 0..max_rounds {
     rooms = room_choices(site, setting.share, least, latest.state.supply)
-    wanted = rooms.map(choices => choices[choices.size - 1].airflow)
-    if wanted == latest.airflows { break }
+    wanted = best_airflows(rooms)
+    if wanted == latest.airflows { return plans }
     latest = circuit.balance(site, setting, wanted) catch _obstacle {
-      return plans + rationed_plans(site, setting, least, rooms, latest, total(wanted))
+      plans += rationed_plans(site, setting, least, rooms, latest, total(wanted))
+      break
     }
 
     plans.push(Candidate(latest))
+  }
+
+  moistures = plans.map(tried => tried.plan.state.supply.moisture).sorted_by(moisture => moisture)
+  plans + plans_between(site, setting, least, moistures[0], moistures[moistures.size - 1])
+}
+
+// In kg/kg. It's less than what one litre a second does to a classroom's moisture.
+const moisture_precision = 1e-7
+
+// Rooms that expect a damp supply ask for much air, which leaves the coil drier, and the other way
+// around. This halves the gap until they get the supply that they expect, and returns each plan
+// that works on the way. It starts at the dry end, since a coil that's too small even there ends
+// it.
+fn plans_between(
+  site: School,
+  setting: Setting,
+  least: [Airflow],
+  driest: F64,
+  dampest: F64,
+) -> List<Candidate> {
+  from site
+  proved require circuit.are_allowed(site, setting.share, least)
+  claim every tried in result { tried.plan.site == site and tried.plan.setting == setting }
+  claim every circuit.balance(_, _, _) returned plan {
+    any tried in result { identical(tried.plan, plan) }
+  }
+
+  var plans = List<Candidate>(), low = driest, high = dampest, expected = driest
+  while high - low > moisture_precision {
+    supply = circuit.after_fan(site, setting.supply_c, expected)
+    wanted = best_airflows(room_choices(site, setting.share, least, supply))
+    plan = circuit.balance(site, setting, wanted) catch _obstacle {
+      high = expected
+      expected = (low + high) / 2.0
+      continue
+    }
+
+    if plan.state.supply.moisture > expected { low = expected } else { high = expected }
+    expected = (low + high) / 2.0
+    plans.push(Candidate(plan))
   }
 
   plans
@@ -366,4 +408,8 @@ fn room_choices(site: School, share: Share, least: [Airflow], supply: air.Air) -
     room = site.rooms[at]
     Zone(site, room).choices(supply, least[at], room.max_airflow_lps)
   })
+}
+
+fn best_airflows(rooms: [Choices]) -> List<Airflow> {
+  rooms.map(choices => choices[choices.size - 1].airflow)
 }

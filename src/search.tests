@@ -279,6 +279,9 @@ test "on a supply that's nearly too damp, no whole airflow suits a room with les
     plan = circuit.balance(site, setting, [Airflow(airflow)]) catch _ { continue }
     (other_missed, _, other_reheat_w) = score(plan)
 
+    // A lone airflow can pass as 26.04 °C rounds down. The search needn't find it between steps.
+    if plan.state.rooms[0].air.temperature > 26.000001 { continue }
+
     // A litre more costs up to 10 W, and the search may stop two litres over.
     if other_missed == 0 { expect missed == 0 and reheat_w <= other_reheat_w + 20.0 }
   }

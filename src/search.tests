@@ -286,3 +286,26 @@ test "on a supply that's nearly too damp, no whole airflow suits a room with les
     if other_missed == 0 { expect missed == 0 and reheat_w <= other_reheat_w + 20.0 }
   }
 }
+
+test "a damp room isn't listed when a little more air would dry the supply enough" {
+  site = school.read(`
+    {"outdoor": {"temperature_c": 27.3, "humidity_percent": 95}, "pupil": {"fresh_air_lps": 5},
+     "coil": {"rows": 3, "face_area_m2": 0.6, "water_lps": 1.26}, "rooms": [
+      {"name": "R0", "pupils": 25, "max_airflow_lps": 600, "heat_w": 1400, "walls_w_per_k": 80,
+       "max_reheat_w": 0},
+      {"name": "R1", "pupils": 20, "max_airflow_lps": 800, "heat_w": 500, "walls_w_per_k": 200,
+       "leak_lps": 10}]}
+    `)
+
+  expect Rank.of(best_plan(site, Grid.at_supply(19))).rooms_missed == 0
+}
+
+test "a room whose own air dries the supply gets no more than it needs" {
+  site = School {
+    ..school_of([Room { ..classroom("1A", 0), max_airflow_lps: 1500 }]),
+    pupil: school.Pupil { fresh_air_lps: 3.5 },
+    coil: Coil { rows: 6, face_area_m2: 0.3, water_lps: 0.8 },
+  }
+
+  expect best_plan(site, Grid { supplies: [19.4], shares: [30] }).airflows == [1475]
+}

@@ -309,3 +309,25 @@ test "a room whose own air dries the supply gets no more than it needs" {
 
   expect best_plan(site, Grid { supplies: [19.4], shares: [30] }).airflows == [1475]
 }
+
+test "no plan is bettered by giving one room a litre more or less" (
+  rows: Rows,
+  heats_w: (Heat, Heat),
+  supply_c: DampSupply,
+) {
+  site = School {
+    ..school_of([classroom("1A", heats_w.0), Room { ..classroom("1B", heats_w.1), leak_lps: 20 }]),
+    coil: Coil { rows, face_area_m2: 0.8, water_lps: 2.5 },
+  }
+
+  plan = best_plan(site, Grid { supplies: [Celsius(supply_c)], shares: [50] })
+  for at in 0..2 {
+    for change in [-1, 1] {
+      var airflows = copy plan.airflows
+      airflows[at] += change
+      if not 480 <= airflows[at] <= 800 { continue }
+      other = circuit.balance(site, plan.setting, airflows) catch _ { continue }
+      expect score(plan) <= score(other)
+    }
+  }
+}

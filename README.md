@@ -10,9 +10,9 @@ The rooms share one cooling coil and one fan, and each has a damper and an elect
 The first run tries each supply temperature, a tenth of a degree apart, with each whole percentage
 of outdoor air. For each pair it chooses the rooms' airflows, and solves the loop of return air,
 mixing, condensation and supply. If the coil can't cool all the air that the rooms want, it rations
-the air to make as many of them comfortable as it can. `--supply` tries just one temperature, to show
-what it would cost. The file can be `-` for standard input. On four cores, 4 rooms take about a
-second and 400 take 25.
+the air to make as many of them comfortable as it can. Last, it moves the best plan's dampers one at
+a time, while that helps. `--supply` tries just one temperature, to show what it would cost. The
+file can be `-` for standard input. On four cores, 4 rooms take about a second and 400 take 25.
 
 The report begins like this. It goes on to the air around the loop, each coil row (wet or dry), the
 water drained and the electricity used.
@@ -102,7 +102,8 @@ Only tested:
 A better plan than the reported one can exist, even with fewer rooms missed:
 - Single litres are only tried around a room's best step, so a narrow band of better airflows
   elsewhere can be missed.
-- Each room's airflow is chosen for the supply as it stands. The search doesn't foresee that
-  another airflow would make the supply drier or damper, which matters most with few rows.
+- More air to one room can dry the supply for the others. That's only tried on the best plan, one
+  damper at a time, for at most 2,000 moves. So a plan that needs it at another setting, or from
+  two rooms at once, can be missed. It matters most with few rows and a warm `--supply`.
 - A supply that's warmer than outdoors is refused if it fails both on the least air and on the most,
   though some mix of the two might hold it.

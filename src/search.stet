@@ -153,12 +153,67 @@ pub fn best_plan(site: School, grid: Grid) -> Plan {
     }
   }
 
-  plan = if best_in_grid(site, grid) is some(best) { best.plan } else { last_resort(site, grid) }
+  plan = if best_in_grid(site, grid) is some(best) {
+    polish(site, best).plan
+  } else {
+    last_resort(site, grid)
+  }
+
   if plan.state.rooms.find_where(room => room.overheats()) is some(at) {
     fail Refusal.overheats(site.rooms[at].name)
   }
 
   plan
+}
+
+// Each trial solves the whole loop, so a limit keeps the time in step with the number of rooms.
+// The more rooms there are, the less any one of them changes the supply.
+const max_trials = 2000
+
+// A room chooses its airflow for the supply as it stands, but another airflow may make the supply
+// drier or damper. So this moves one damper at a time, and keeps each move that betters the plan.
+fn polish(site: School, take start: Candidate) -> Candidate {
+  proved require start.plan.site == site
+  claim result.plan.site == site and result.plan.setting == start.plan.setting
+  claim result.rank == start.rank or result.rank.beats(start.rank)
+
+  var best = start, trials = 0
+  loop {
+    before = best.rank
+    for at in 0..best.plan.airflows.size {
+      var stride: Int = best.plan.airflows[at]
+      while stride > 0 {
+        for change in [stride, -stride] {
+          if trials == max_trials { return best }
+          trials += 1
+          if with_damper_moved(site, best.plan, at, change) is some(moved)
+              and moved.rank.beats(best.rank) {
+            best = moved
+          }
+        }
+
+        stride /= 2
+      }
+    }
+
+    if best.rank == before { return best }
+  }
+}
+
+// The move stops at the room's fresh air, or at its duct's size.
+fn with_damper_moved(site: School, plan: Plan, at: Size, change: Int) -> Candidate? {
+  from site
+  proved require plan.site == site
+  claim if result is some(moved) {
+    moved.plan.site == site and moved.plan.setting == plan.setting
+  }
+
+  room = site.rooms[at]
+  least = fresh_air.least_airflow(site.pupil, room, plan.setting.share)
+    else panic("a plan's ducts carry its fresh air")
+  var airflows = plan.airflows
+  airflows[at] = (airflows[at] + change).clamp(least, room.max_airflow_lps)
+  Candidate(circuit.balance(site, plan.setting, airflows) catch _obstacle { return none })
 }
 
 // The duct can't carry the room's fresh air, even with nothing but outdoor air.

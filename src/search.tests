@@ -331,3 +331,19 @@ test "no plan is bettered by giving one room a litre more or less" (
     }
   }
 }
+
+test "if the coil can only suit one more room, it isn't one that then burns the air in reheating" {
+  site = School {
+    ..school_of(List.filled_by(100, at => Room {
+      name: "R{at}",
+      pupils: 25 + at % 16,
+      max_airflow_lps: 900,
+      heat_w: at * 1700 % 5000,
+    })),
+    coil: Coil { rows: 4, face_area_m2: 8, water_lps: 25 },
+  }
+
+  // Shaded R0 is comfortable on 836 L/s and 4900 W of reheating. Sunny R97 needs a little more air.
+  rank = Rank.of(best_plan(site, Grid { supplies: [18.8], shares: [100] }))
+  expect rank.rooms_missed == 99 and rank.reheat_w < 500
+}

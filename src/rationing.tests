@@ -74,3 +74,17 @@ test "the limit is kept, and no other picks within it make more rooms comfortabl
     expect spare >= 0 and comfortable == most_comfortable
   }
 }
+
+test "of rooms that need about the same air, those that gain most are made comfortable" (
+  drawn: [Step; 4],
+) {
+  // The last room gains least for its air, but is cheap enough to be served beside any others.
+  rooms = drawn.map(step => room_of([(1, 1000 * step.gain), (1001 + step.extra_lps, 0)]))
+  with_cheap = List.filled_by(5, at => if at < 4 { rooms[at] } else { room_of([(1, 1), (101, 0)]) })
+  gains = drawn.map(step => Int(step.gain))[..].sorted()
+  for served in 0..=4 {
+    airflows = share_out(with_cheap, 105 + 1009 * served)
+    left = List.filled_by(4, at => if airflows[at] == 1 { Int(drawn[at].gain) } else { 0 })
+    expect airflows[4] == 101 and left.sum() == gains[..4 - served].sum()
+  }
+}

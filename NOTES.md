@@ -31,8 +31,9 @@
 - Airflows are whole litres a second, tried in steps of 2% and then to the litre around the best
   step. A room that can be comfortable with no reheating asks for the least air that does that.
 - If the coil can't cool all the air that the rooms want, each gets its fresh air first. The rest
-  goes to keep rooms under 60 °C, then to the rooms that need least to be comfortable, and then
-  wherever a litre does the most good.
+  goes to keep rooms under 60 °C, then to make as many rooms comfortable as it can, and then
+  wherever a litre does the most good. Those rooms are the ones that need least air, or the ones
+  that gain most for each litre, whichever leaves the school nearer to its range.
 - A supply temperature is given up if the coil can't hold it with every room on its least air, at
   any share. One that's warmer than outdoors is also tried with every damper wide open.
 - A room is judged by its readings as they're shown, to a tenth. The ends of the range are inside it.

@@ -11,15 +11,22 @@ pub fn share_out(rooms: [Choices], limit: Int) -> List<Airflow> {
     any choice in choices { choice.airflow == result[at] }
   }
 
-  var ration = Ration {
+  var thrifty = Ration {
     rooms,
     picks: List.filled(rooms.size, Size(0)),
     spare: limit - rooms.sum(choices => Int(choices[0].airflow)),
   }
 
-  ration.serve_cheapest_first(choice => not choice.overheats)
-  ration.serve_cheapest_first(choice => choice.distance == 0)
-  ration.spend_rest()
+  thrifty.serve_cheapest_first(choice => not choice.overheats)
+
+  // Both make as many rooms comfortable: one on the least air, and one for the most gain.
+  var gainful = copy thrifty
+  thrifty.serve_cheapest_first(choice => choice.distance == 0)
+  gainful.serve_most_gainful(choice => choice.distance == 0)
+  thrifty.spend_rest()
+  gainful.spend_rest()
+
+  ration = if gainful.shortfall() < thrifty.shortfall() { gainful } else { thrifty }
   List.filled_by(rooms.size, room => rooms[room][ration.picks[room]].airflow)
 }
 
@@ -47,7 +54,14 @@ fn Ration.grant(edit self, upgrade: Upgrade) {
   @picks[upgrade.room] = upgrade.pick
 }
 
-fn Ration.serve_cheapest_first(edit self, is_met: fn(Choice) -> Bool) {
+// The rooms' distance from their range, and then their reheating.
+fn Ration.shortfall(self) -> (Int, F64) {
+  picked = List.filled_by(@rooms.size, room => @rooms[room][@picks[room]])
+  (picked.sum(choice => choice.distance), picked.sum(choice => choice.reheat_w))
+}
+
+// Each room's least move that would meet a need, with the cheapest first.
+fn Ration.upgrades_to(self, is_met: fn(Choice) -> Bool) -> List<Upgrade> {
   var upgrades = List<Upgrade>()
   for room, choices in @rooms {
     if choices.find_where(is_met) is some(pick) and pick > @picks[room] {
@@ -56,7 +70,33 @@ fn Ration.serve_cheapest_first(edit self, is_met: fn(Choice) -> Bool) {
   }
 
   upgrades.sort_by(upgrade => upgrade.extra_lps)
-  for upgrade in upgrades { @grant(upgrade) }
+  upgrades
+}
+
+fn Ration.serve_cheapest_first(edit self, is_met: fn(Choice) -> Bool) {
+  for upgrade in @upgrades_to(is_met) { @grant(upgrade) }
+}
+
+// Serves as many rooms as serve_cheapest_first does. Air is set aside for the cheapest, and a room
+// that gains more for each litre takes the place of the dearest of them, if the air goes that far.
+fn Ration.serve_most_gainful(edit self, is_met: fn(Choice) -> Bool) {
+  var upgrades = @upgrades_to(is_met), set_aside = List<Upgrade>(), free_lps = @spare
+  for upgrade in upgrades {
+    if upgrade.extra_lps > free_lps { break }
+    free_lps -= upgrade.extra_lps
+    set_aside.push(upgrade)
+  }
+
+  upgrades.sort_with(gains_more)
+  for upgrade in upgrades {
+    if set_aside.is_empty() { break }
+    place = set_aside.find_where(held => held.room == upgrade.room) else (set_aside.size - 1)
+    more_lps = upgrade.extra_lps - set_aside[place].extra_lps
+    if more_lps > free_lps { continue }
+    free_lps -= more_lps
+    set_aside.remove(place)
+    @grant(upgrade)
+  }
 }
 
 fn Ration.spend_rest(edit self) {

@@ -344,6 +344,6 @@ test "if the coil can only suit one more room, it isn't one that then burns the 
   }
 
   // Shaded R0 is comfortable on 836 L/s and 4900 W of reheating. Sunny R97 needs a little more air.
-  rank = Rank.of(best_plan(site, Grid { supplies: [18.8], shares: [100] }))
-  expect rank.rooms_missed == 99 and rank.reheat_w < 500
+  plan = best_plan(site, Grid { supplies: [18.8], shares: [100] })
+  expect Rank.of(plan).rooms_missed == 99 and plan.state.rooms.all(room => room.reheat_w < 500.0)
 }

@@ -19,7 +19,9 @@ pub data RoomLine {
 pub fn room_lines(plan: Plan) -> List<RoomLine> {
   claim result.size == plan.site.rooms.size
   claim every at, room in plan.state.rooms {
-    result[at].reading == Reading.of(room.air) and result[at].airflow_lps == plan.airflows[at]
+    result[at].reading == Reading.of(room.air)
+      and result[at].airflow_lps == plan.airflows[at]
+      and identical(result[at].reheat_w, room.reheat_w)
   }
 
   // No room is shown with less fresh air than its pupils' allowance, or with more than it gets.
@@ -105,6 +107,7 @@ fn room_table(lines: [RoomLine]) -> Table {
       and result.shows(at, "Air L/s", "{line.airflow_lps}")
       and result.shows(at, "Fresh L/s", "{line.fresh_lps}")
       and result.shows(at, "Needs L/s", "{line.needed_lps}")
+      and result.shows(at, "Reheat W", line.reheat_w.to_fixed(0))
   }
 
   Table {

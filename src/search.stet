@@ -176,6 +176,9 @@ fn polish(site: School, take start: Candidate) -> Candidate {
   proved require start.plan.site == site
   claim result.plan.site == site and result.plan.setting == start.plan.setting
   claim result.rank == start.rank or result.rank.beats(start.rank)
+  claim every with_damper_moved(_, _, _, _) returned tried {
+    if tried is some(moved) { not moved.rank.beats(result.rank) }
+  }
 
   var best = start, trials = 0
   loop {

@@ -3,13 +3,20 @@
 ## Open questions about the spec
 - **Does the least reheating matter more than the least energy?** SPEC.md asks for the least
   reheating, so it does here. A plan may take in more outdoor air, and use more electricity in all,
-  to save a little reheating.
+  to save a little reheating. The example uses 15.6 kW with 22 W of reheating, and could be as
+  comfortable on 15.4 kW with 646 W.
 - **What if no plan suits every room?** The plan with the fewest rooms outside their range wins,
   and then the one whose rooms are nearest to it. Reheating only counts after that.
   When the coil is too small, this can leave one room much hotter so that another is just inside
-  its range. The owner may prefer to spread the discomfort.
+  its range. The owner may prefer to spread the discomfort. It can also spend kilowatts of
+  reheating to bring a damp room a tenth of a point nearer.
 - **How is the coil controlled?** SPEC.md doesn't say. Here its water flow is steady, and a mixing
   valve sets the water's temperature. A coil with a throttling valve would have other rows wet.
+- **Does a supply that's warmer than outdoors matter?** It can't dry tropical air, so it's searched
+  less well. With such a `--supply`, a school can be refused, or have a room listed, though some
+  airflows would do. The alternative is a search of its own for those supplies.
+- **Is there a data sheet for the school's coil?** The conductances are typical ones, and decide
+  which rows run wet and how dry the supply is. Nothing here can check them.
 
 ## Rules that must always hold
 1. No room's fresh air is cut below its pupils' allowance.

@@ -12,7 +12,8 @@ of outdoor air. For each pair it chooses the rooms' airflows, and solves the loo
 mixing, condensation and supply. If the coil can't cool all the air that the rooms want, it rations
 the air to make as many of them comfortable as it can. Last, it moves the best plan's dampers one at
 a time, while that helps. `--supply` tries just one temperature, to show what it would cost. The
-file can be `-` for standard input. On four cores, 4 rooms take about a second and 400 take 25.
+file can be `-` for standard input. On four cores, 4 rooms take about a second and 400 take 30.
+Ducts that are entered as ten times their size can make it ten times as slow.
 
 The report begins like this. It goes on to the air around the loop, each coil row (wet or dry), the
 water drained and the electricity used.
@@ -106,4 +107,6 @@ A better plan than the reported one can exist, even with fewer rooms missed:
   damper at a time, for at most 2,000 moves. So a plan that needs it at another setting, or from
   two rooms at once, can be missed. It matters most with few rows and a warm `--supply`.
 - A supply that's warmer than outdoors is refused if it fails both on the least air and on the most,
-  though some mix of the two might hold it.
+  though some mix of the two might hold it. If only the most holds it, the plan can keep more air
+  than suits a room.
+- When air is rationed, two ways of picking the rooms to make comfortable are compared, and not all.

@@ -1,35 +1,31 @@
 # Notes
 
 ## Open questions about the spec
-- **Does the least reheating matter more than the least energy?** SPEC.md asks for the least
-  reheating, so it does here. A plan may take in more outdoor air, and use more electricity in all,
-  to save a little reheating. The example uses 15.6 kW with 22 W of reheating, and could be as
-  comfortable on 15.4 kW with 646 W.
-- **What if no plan suits every room?** The plan with the fewest rooms outside their range wins,
-  and then the one whose rooms are nearest to it. Reheating only counts after that.
-  When the coil is too small, this can leave one room much hotter so that another is just inside
-  its range. The owner may prefer to spread the discomfort. It can also spend kilowatts of
-  reheating to bring a damp room a tenth of a point nearer.
-- **How is the coil controlled?** SPEC.md doesn't say. Here its water flow is steady, and a mixing
-  valve sets the water's temperature. A coil with a throttling valve would have other rows wet.
-- **Does a supply that's warmer than outdoors matter?** It can't dry tropical air, so it's searched
-  less well. With such a `--supply`, a school can be refused, or have a room listed, though some
-  airflows would do. The alternative is a search of its own for those supplies.
-- **Is there a data sheet for the school's coil?** The conductances are typical ones, and decide
-  which rows run wet and how dry the supply is. Nothing here can check them.
+- **Should "Drains L/h" in the table of periods count the mixing box's water?** The ticket's cases
+  have none. Here it's the coil's alone, as it is under the same heading for the coil's rows.
 
 ## Rules that must always hold
-1. No room's fresh air is cut below its pupils' allowance.
+In a day, rules 1, 2, 3 and 5 hold in every period.
+
+1. No room's fresh air is cut below the allowance of the pupils then in it.
 2. Air is never reported above saturation.
 3. Every coil row is labeled either wet or dry, only a wet row drains water, and a dry row leaves
    the air's moisture as it was.
-4. Every room that misses its comfort range is listed once, and no other room is listed.
+4. Every room that misses its comfort range, in any period, is listed once, and no other room is.
 5. No heat or water appears or vanishes: what enters the school leaves it.
 6. Of the plans that were tried, none is as comfortable as the reported one with less reheating.
+   A held day is compared as a whole, with the other held days.
 7. The search never refuses a school for which it found a plan that keeps every room to 60 °C.
+   A held day needs such a plan for every period, at one temperature.
 8. After a report, the exit code is 0 just when no room is listed.
+9. No temperature that's tried gives a better held day than the reported one.
+10. `--reset` never gives a worse day than holding any of those temperatures.
 
 ## Other rules
+- The plan with the fewest rooms missed wins, then the one nearest to the range, then the one with
+  least reheating, and then least electricity. So one room can be left much hotter to bring another
+  just inside, kilowatts can go on a tenth of a point, and saving reheat can cost more in all.
+- The coil's water flow is steady, and a mixing valve sets the water's temperature.
 - The supply temperature is the air's as it leaves the coil. The fan then warms it.
 - Only the outdoor share of a room's supply counts as fresh air. Leaks don't.
 - A room whose duct can't carry its fresh air, even with nothing but outdoor air, gets the whole
@@ -53,3 +49,11 @@
 - A plan that leaves a room above 60 °C, where the saturation formula isn't trusted, loses to any
   plan that doesn't. If every plan that was tried does, the school is refused.
 - Room names have to differ by more than case or surrounding spaces. An unknown field is refused.
+- A day's rooms missed are counted in room-hours, so two rooms for an hour beat one for three.
+- Each period's electricity is compared to the nearest milliwatt, as a single moment's is.
+- Period names have to differ from each other as room names do. A period may share a room's name.
+- A period's `rooms` may be empty, and an entry may have just a name.
+- The school's own outdoors only widens the temperatures tried if some period uses it.
+- The reason given for a period with no plan is the one that it gets as a school of its own, with
+  the same `--supply` if there's one.
+- `--supply` with `--reset` is refused even for a school without periods.

@@ -13,6 +13,7 @@ pub data School is Json {
   coil: Coil,
   plant: Plant = Plant {},
   rooms: Rooms,
+  periods: PeriodEntries? = none,
 }
 
 pub data Outdoor is Json { temperature_c: Celsius, humidity_percent: OutdoorHumidity }
@@ -65,18 +66,65 @@ fn is_name(name: Str) -> Bool {
   not unicode.trim(name).is_empty() and not name.chars.any(c => c.is_unsafe_to_print())
 }
 
-pub type RepeatedName { name: Text }
+// A part of the day. What it leaves out comes from the school.
+pub data PeriodEntry is Json {
+  name: Name,
+  hours: PeriodHours,
+  outdoor: Outdoor? = none,
+  rooms: List<RoomChange> = [],
+}
 
-pub RepeatedName is Shown {
-  fn text(self) -> Text { "two rooms are named {@name}" }
+pub data RoomChange is Json {
+  name: Name,
+  pupils: Pupils? = none,
+  heat_w: Watts? = none,
+  leak_lps: ExtraAir? = none,
+}
+
+pub type PeriodHours = Tenths where 0 < it <= 24, "must be above 0, and at most 24"
+
+pub type PeriodEntries = List<PeriodEntry>
+  where 1 <= it.size <= 48, "must have 1 to 48 periods",
+    it.sum(period => period.hours.units) <= 240, "must add up to at most 24 hours"
+
+pub type NameError =
+  | repeated_room(name: Text)
+  | repeated_period(name: Text)
+  | unknown_room(period: Text, room: Text)
+  | repeated_change(period: Text, room: Text)
+
+pub NameError is Shown {
+  fn text(self) -> Text {
+    match self {
+      :repeated_room(name) => "two rooms are named {name}"
+      :repeated_period(name) => "two periods are named {name}"
+      :unknown_room(period, room) => "in {period}, the school has no room named {room}"
+      :repeated_change(period, room) => "in {period}, {room} is listed twice"
+    }
+  }
 }
 
 pub fn read(source: [u8]) -> School {
   school = json.decode_strict<School>(source)
   var names = Set<Text>()
   for room in school.rooms {
-    if not names.add(unicode.name_key(room.name)) { fail RepeatedName { name: room.name } }
+    if not names.add(unicode.name_key(room.name)) { fail NameError.repeated_room(room.name) }
   }
 
+  if school.periods is some(periods) { check_names(periods, names) }
   school
+}
+
+fn check_names(periods: [PeriodEntry], room_keys: Set<Text>) {
+  var names = Set<Text>()
+  for period in periods {
+    if not names.add(unicode.name_key(period.name)) { fail NameError.repeated_period(period.name) }
+
+    var changed = Set<Text>()
+    for change in period.rooms {
+      key = unicode.name_key(change.name)
+      if not room_keys.has(key) { fail NameError.unknown_room(period.name, change.name) }
+      if not changed.add(key) { fail NameError.repeated_change(period.name, change.name) }
+    }
+  }
 }

@@ -45,3 +45,53 @@ test "there's at least one room, and each has a name of its own" {
   expect refusal("}]", `}, {"name": "1a", "pupils": 1, "max_airflow_lps": 90}]`)
     == "two rooms are named 1a"
 }
+
+fn periods_refusal(periods: Str) -> Text { refusal("}]", `}], "periods": [` + periods + "]") }
+
+fn half_hours(count: Int) -> Text {
+  List.filled_by(count, at => `{"hours": 0.5, "name": "P` + "{at}" + `"}`).join(", ")
+}
+
+test "a day has 1 to 48 periods" {
+  expect periods_refusal(half_hours(each(1, 48))) == "accepted"
+  expect periods_refusal(half_hours(each(0, 49))) == `"periods": must have 1 to 48 periods`
+}
+
+test "hours are tenths above 0, and add up to at most 24" {
+  two = `{"name": "Dawn", "hours": 0.1}, {"name": "Rest", "hours": 23.9}`
+  expect periods_refusal(two) == "accepted"
+  expect periods_refusal(two.replace("0.1", "0.2")) == `"periods": must add up to at most 24 hours`
+  expect periods_refusal(two.replace("0.1", each("0", "-1", "24.1")))
+    == `"periods[0].hours": must be above 0, and at most 24`
+  expect periods_refusal(two.replace("0.1", "0.05")).contains("must have at most 1 digit")
+}
+
+test "periods are named as rooms are" {
+  two = `{"name": "Rain", "hours": 1}, {"name": "1A", "hours": 1}`
+  expect periods_refusal(two) == "accepted"
+  expect periods_refusal(two.replace("1A", "rain ")) == "two periods are named rain "
+  expect periods_refusal(two.replace("1A", each(" ", `1\nA`)))
+    == `"periods[1].name": must be printable, and not blank`
+}
+
+test "a period's outdoors is given whole" {
+  message = periods_refusal(`{"name": "Rain", "hours": 1, "outdoor": {"temperature_c": 25}}`)
+  expect message.contains("periods[0].outdoor") and message.contains("humidity_percent")
+}
+
+fn changes_refusal(changes: Str) -> Text {
+  periods_refusal(`{"name": "Rain", "hours": 1, "rooms": [` + changes + "]}")
+}
+
+test "a period can change each of the school's rooms once" {
+  expect changes_refusal(each("", `{"name": " 1a "}`)) == "accepted"
+  expect changes_refusal(`{"name": "Gym"}`) == "in Rain, the school has no room named Gym"
+  expect changes_refusal(`{"name": "1A", "pupils": 1}, {"name": "1a", "heat_w": 5}`)
+    == "in Rain, 1a is listed twice"
+}
+
+test "a period can't change a room's duct, or go outside a field's range" {
+  expect changes_refusal(`{"name": "1A", "max_airflow_lps": 5}`).ends_with("isn't allowed here")
+  expect changes_refusal(`{"name": "1A", "pupils": -1}`)
+    == `"periods[0].rooms[0].pupils": must be 0 to 10000`
+}

@@ -1,0 +1,31 @@
+import ./samples { classroom, school_of }
+import ./school { Outdoor }
+
+fn weather(name: Str, temperature_c: Celsius) -> PeriodEntry {
+  PeriodEntry { name, hours: 1, outdoor: Outdoor { temperature_c, humidity_percent: 90 } }
+}
+
+test "what a period leaves out comes from the school, and not from the period before" {
+  usual = Room { ..classroom("Café 1", 500), leak_lps: 20 }
+  site = school_of([classroom("Hall", 900), usual])
+  emptied = RoomChange { name: " CAFÉ 1 ", pupils: 0, heat_w: 0, leak_lps: 0 }
+  periods = Day(site, [
+    PeriodEntry { ..weather("Rain", 25), rooms: [emptied] },
+    PeriodEntry { name: "Sun", hours: 2, rooms: [RoomChange { name: "café 1", heat_w: 4000 }] },
+    PeriodEntry { name: "Usual", hours: 3 },
+  ]).periods
+
+  expect periods[0].site.outdoor == Outdoor { temperature_c: 25, humidity_percent: 90 }
+  expect periods[0].site.rooms
+    == [site.rooms[0], Room { ..usual, pupils: 0, heat_w: 0, leak_lps: 0 }]
+  expect periods[1].site == school_of([site.rooms[0], Room { ..usual, heat_w: 4000 }])
+  expect periods[2] == Period { name: "Usual", hours: 3, site }
+}
+
+test "supplies go up to the warmest period's outdoors, or the top of the range" {
+  site = school_of([classroom("1A", 0)])
+  supplies = Day(site, [weather("A", 25), weather("B", 28.5), weather("C", 27)]).supplies()
+  expect supplies.size == 219 and supplies.first() == 6.7 and supplies.last() == 28.5
+  expect Day(site, [weather("A", 22)]).supplies().last() == 26
+  expect Day(site, [weather("A", 22), PeriodEntry { name: "B", hours: 1 }]).supplies().last() == 31
+}

@@ -117,6 +117,7 @@ pub type Refusal =
   | overheats(room: Text)
 
 pub fn best_plan(site: School, grid: Grid) -> Plan {
+  from site
   claim if succeeds {
     result.site == site and grid.supplies.has(result.setting.supply_c)
   }
@@ -227,6 +228,7 @@ pub spec fn is_duct_too_small(site: School, room: Room) -> Bool {
 // Tries the warmest supply with nothing but outdoor air. If no setting works, what stops this one
 // is the reason that the engineer is given.
 fn last_resort(site: School, grid: Grid) -> Plan {
+  from site
   claim if succeeds {
     result.site == site and grid.supplies.has(result.setting.supply_c)
   } else {
@@ -242,6 +244,7 @@ fn last_resort(site: School, grid: Grid) -> Plan {
 }
 
 fn best_in_grid(site: School, grid: Grid) -> Candidate? {
+  from site
   claim if result is some(best) {
     best.plan.site == site and grid.supplies.has(best.plan.setting.supply_c)
   }
@@ -270,6 +273,7 @@ fn best_in_grid(site: School, grid: Grid) -> Candidate? {
 }
 
 fn best_at_supply(site: School, supply_c: Celsius, shares: [Share]) -> Candidate? {
+  from site
   claim if result is some(best) {
     best.plan.site == site and best.plan.setting.supply_c == supply_c
   }

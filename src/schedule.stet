@@ -1,0 +1,156 @@
+// Plans each period of a day, at a supply temperature that's held or reset.
+import parallel
+import ./choosing { Trials }
+import ./circuit { Plan }
+import ./day { Day, Period }
+import ./school { School }
+import ./search { Grid, Rank }
+import ./units { Celsius }
+
+pub type Control = hold_best | hold(Celsius) | reset
+
+fn Control.supplies(self, school_day: Day) -> List<Celsius> {
+  claim result == if self is :hold(supply_c) { [supply_c] } else { school_day.supplies() }
+
+  match self {
+    :hold(supply_c) => [supply_c]
+    :hold_best | :reset => school_day.supplies()
+  }
+}
+
+// A plan for each of a day's periods. `held_c` is none if the supply is reset.
+pub type Schedule {
+  pub readonly day: read Day,
+  pub readonly held_c: Celsius?,
+  pub readonly plans: List<Plan>,
+}
+  claim @plans.size == @day.periods.size
+  claim every at, plan in @plans { plan.site == @day.periods[at].site }
+  claim every plan in @plans { @held_c is none or @held_c == plan.setting.supply_c }
+
+pub type Refusal = no_plan(period: Text, reason: search.Refusal) | no_common_supply
+
+pub fn best_schedule(school_day: Day, control: Control) -> Schedule {
+  claim if succeeds {
+    result.day == school_day and (result.held_c is none) == (control is :reset)
+  }
+
+  // Each plan is what --supply gives for that period alone, at the temperature that was chosen.
+  claim if succeeds {
+    every at, plan in result.plans {
+      identical(plan, plan_at(school_day.periods[at].site, plan.setting.supply_c))
+    }
+  }
+
+  spec tried = control.supplies(school_day)
+  claim if succeeds and result.held_c is some(held_c) {
+    choosing.best_held(survey(school_day, tried), tried.size) is some(best)
+      and held_c == tried[best]
+  }
+
+  claim if succeeds and control is :reset {
+    every at, best in choosing.best_for_each(survey(school_day, tried)) {
+      result.plans[at].setting.supply_c == tried[best]
+    }
+  }
+
+  claim (fails :no_plan(_, _)) == (first_without_plan(school_day, tried) is not none)
+  claim if fails :no_plan(name, _) {
+    first_without_plan(school_day, tried) is some(at) and name == school_day.periods[at].name
+  }
+
+  claim if fails :no_common_supply {
+    control is not :reset and choosing.best_held(survey(school_day, tried), tried.size) is none
+  }
+
+  supplies = control.supplies(school_day)
+  if first_without_plan(school_day, supplies) is some(at) {
+    period = school_day.periods[at]
+    fail Refusal.no_plan(period.name, refusal_alone(period.site, control))
+  }
+
+  trials = survey(school_day, supplies)
+  if control is :reset {
+    chosen = choosing.best_for_each(trials).map(best => supplies[best])
+    return Schedule { day: school_day, held_c: none, plans: plans_at(school_day, chosen) }
+  }
+
+  best = choosing.best_held(trials, supplies.size) else fail Refusal.no_common_supply
+  plans = plans_at(school_day, List.filled(trials.size, supplies[best]))
+  Schedule { day: school_day, held_c: supplies[best], plans }
+}
+
+// This stops at each period's first plan, so a duct that's too small is named without a long wait.
+fn first_without_plan(school_day: Day, supplies: [Celsius]) -> Int? {
+  claim if result is some(first) {
+    0 <= first < school_day.periods.size and has_no_plan(school_day.periods[first], supplies)
+  }
+
+  claim every at, period in school_day.periods {
+    if has_no_plan(period, supplies) { result is some(first) and first <= at }
+  }
+
+  school_day.periods.find_where(period => has_no_plan(period, supplies))
+}
+
+fn has_no_plan(period: Period, supplies: [Celsius]) -> Bool {
+  claim result == every supply_c in supplies { plan_at(period.site, supply_c) is none }
+
+  supplies.all(supply_c => plan_at(period.site, supply_c) is none)
+}
+
+// A big school's plans wouldn't all fit in memory, so this keeps just their ranks.
+fn survey(school_day: Day, supplies: [Celsius]) -> List<Trials> {
+  claim result.size == school_day.periods.size
+  claim every at, period in school_day.periods { result[at] == trials_of(period, supplies) }
+
+  school_day.periods.map(period => trials_of(period, supplies))
+}
+
+fn trials_of(period: Period, supplies: [Celsius]) -> Trials {
+  claim result.hours == period.hours and result.ranks.size == supplies.size
+  claim every at, supply_c in supplies { result.ranks[at] == rank_at(period.site, supply_c) }
+
+  ranks = parallel.map(supplies, supply_c => rank_at(period.site, supply_c))
+  Trials { hours: period.hours, ranks }
+}
+
+fn rank_at(site: School, supply_c: Celsius) -> Rank? {
+  claim if plan_at(site, supply_c) is some(plan) { result == Rank.of(plan) } else { result is none }
+
+  Rank.of(try plan_at(site, supply_c))
+}
+
+// Takes a temperature for each period.
+fn plans_at(school_day: Day, chosen: [Celsius]) -> List<Plan> {
+  from school_day
+  proved require chosen.size == school_day.periods.size
+  claim result.size == chosen.size
+  claim every at, plan in result {
+    plan.site == school_day.periods[at].site
+      and plan.setting.supply_c == chosen[at]
+      and identical(plan, plan_at(school_day.periods[at].site, chosen[at]))
+  }
+
+  List.filled_by(chosen.size, at => {
+    plan_at(school_day.periods[at].site, chosen[at]) else panic("the survey found this plan")
+  })
+}
+
+fn plan_at(site: School, supply_c: Celsius) -> Plan? {
+  claim (result is not none) == search.best_plan(site, Grid.at_supply(supply_c)) succeeds
+  claim if result is some(plan) {
+    plan.site == site
+      and plan.setting.supply_c == supply_c
+      and identical(plan, search.best_plan(site, Grid.at_supply(supply_c)))
+  }
+
+  search.best_plan(site, Grid.at_supply(supply_c)) catch _refusal { return none }
+}
+
+// Returns what the engineer would be told if this period were the whole school.
+fn refusal_alone(site: School, control: Control) -> search.Refusal {
+  grid = if control is :hold(supply_c) { Grid.at_supply(supply_c) } else { Grid.full(site) }
+  _ = search.best_plan(site, grid) catch refusal { return refusal }
+  panic("a grid's best plan is also the best at its own temperature, and each of those was tried")
+}

@@ -1,10 +1,13 @@
 // Turns a plan into the text that the engineer reads.
+part day_report
+
 import unicode
 import ./air { Air }
 import ./circuit { Plan }
 import ./coil { Row }
 import ./comfort { Comfort, Reading }
 import ./fresh_air
+import ./schedule { Schedule }
 import ./units { Airflow, Tenths, to_tenths }
 
 pub data RoomLine {

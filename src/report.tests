@@ -1,7 +1,8 @@
 import ./circuit { Setting }
 import ./coil { Coil }
+import ./day { Day }
 import ./samples { classroom, school_of }
-import ./school { Outdoor, Plant, Pupil, Room, School }
+import ./school { Outdoor, PeriodEntry, Plant, Pupil, Room, RoomChange, School }
 import ./search { Grid }
 
 fn report_of(site: School, supply_c: units.Celsius, airflows: [Airflow]) -> Report {
@@ -187,4 +188,71 @@ test "the printed text keeps the rules for any school" (drawn: School) {
     plan = search.best_plan(site, grid) catch _refusal { continue }
     expect_rules_hold(site, Report.of(plan))
   }
+}
+
+fn day_report_of(site: School, supply_c: units.Celsius, periods: school.PeriodEntries) -> Report {
+  Report.of_day(schedule.best_schedule(Day(site, periods), :hold(supply_c)))
+}
+
+test "a day lists each room once, in the school's order, with its faults in each period" {
+  site = school_of([
+    classroom("Late", 3000),
+    classroom("Fine", 3000),
+    Room { ..classroom("Twice", 3000), max_reheat_w: 0 },
+  ])
+  empty = RoomChange { name: "twice", pupils: 0, heat_w: 0 }
+  report = day_report_of(site, 15, [
+    PeriodEntry { name: "Dawn", hours: 0.1, rooms: [empty] },
+    PeriodEntry { name: "Mild", hours: 5 },
+    PeriodEntry { name: "Noon", hours: 0.2, rooms: [RoomChange { name: "Twice", heat_w: 9000 }] },
+    PeriodEntry { name: "Dusk", hours: 1, rooms: [RoomChange { name: "Late", heat_w: 9000 }] },
+  ])
+
+  expect not report.is_comfortable
+  expect report.text.split_text("\n\n").get(2) == """
+    Rooms that miss 23.0 to 26.0 °C and 40.0 to 65.0% RH:
+      Late: too warm in Dusk (1.0 hours)
+      Twice: too cold and too damp in Dawn; too warm in Noon (0.3 hours)
+    """
+}
+
+test "a day has lines for the mixing box and the rooms if any period has such water" {
+  site = school_of([Room { ..classroom("1A", 4000), max_reheat_w: 0 }])
+  usual = PeriodEntry { name: "Usual", hours: 5 }
+  steamy = PeriodEntry {
+    name: "Steamy",
+    hours: 2.5,
+    outdoor: Outdoor { temperature_c: 34, humidity_percent: 100 },
+    rooms: [RoomChange { name: "1A", heat_w: 0, leak_lps: 1500 }],
+  }
+
+  expect day_report_of(site, 13, [usual]).text.count("Drained from the") == 1
+
+  school_day = Day(site, [usual, steamy, PeriodEntry { ..usual, name: "Later" }])
+  found = schedule.best_schedule(school_day, :hold(13))
+  text = Report.of_day(found).text
+  expect figures(text, "Drained from the mixing box")[0]
+    .is_near(9000.0 * found.plans[1].fog_water(), 0.005)
+  expect figures(text, "Condensed in the rooms")[0]
+    .is_near(9000.0 * found.plans[1].room_water(), 0.005)
+}
+
+test "a steady day has one moment's tables and totals, however finely it's cut" {
+  site = School {
+    ..school_of([Room { ..classroom("1A", 0), max_airflow_lps: 243 }]),
+    plant: Plant { hours_per_day: 4.8 },
+  }
+
+  moment = Report.of(search.best_plan(site, Grid.at_supply(13))).text
+  periods = List.filled_by(48, at => PeriodEntry { name: "P{at}", hours: 0.1 })
+  text = day_report_of(site, 13, periods).text
+  for label in ["Drained from the coil", "Chiller", "Fan", "Reheat", "Total"] {
+    expect figures(text, label) == figures(moment, label)[1..]
+  }
+
+  sections = moment.split_text("\n\n").list()
+  tables = [sections[0], sections[1], sections[3], sections[4]].join("\n\n")
+  expect text.ends_with(
+    "A day is 4.8 hours.\n" + periods.map(period => "\n== {period.name} ==\n{tables}\n").join("")
+  )
 }

@@ -1,0 +1,212 @@
+// The report of a whole day.
+part of report
+
+pub fn Report.of_day(found: Schedule) -> Report {
+  claim result.is_comfortable == suits_every_period(found)
+
+  // The text has each section once and nothing else, so the claims on them are about what's read.
+  claim result.text
+    == "{control_line(found)}\n"
+      + "{period_table(found).text()}\n"
+      + "{day_comfort_list(found)}\n"
+      + "{day_water_table(found)}\n"
+      + day_energy_table(found)
+      + period_sections(found)
+
+  sections: List<Text> = [
+    control_line(found),
+    period_table(found).text(),
+    day_comfort_list(found),
+    day_water_table(found),
+    day_energy_table(found) + period_sections(found),
+  ]
+  Report { text: sections.join("\n"), is_comfortable: day_misses(found).is_empty() }
+}
+
+pub spec fn suits_every_period(found: Schedule) -> Bool {
+  every plan in found.plans { suits_every_room(plan) }
+}
+
+fn control_line(found: Schedule) -> Text {
+  held_c = found.held_c else return "Reset the supply for each period.\n"
+  "Hold the supply at {held_c} °C off the coil all day.\n"
+}
+
+fn period_table(found: Schedule) -> Table {
+  Table {
+    headings: [
+      "Period", "Hours", "Supply °C", "Outdoor air %", "Air L/s", "Drains L/h", "Reheat W",
+      "Total kW",
+    ],
+    rows: List.filled_by(found.plans.size, at => {
+      plan = found.plans[at]
+      [
+        found.day.periods[at].name,
+        "{found.day.periods[at].hours}",
+        "{plan.setting.supply_c}",
+        "{plan.setting.share}",
+        "{plan.airflow()}",
+        amount(litres_per_hour(plan.coil_water())),
+        plan.reheat_w().to_fixed(0),
+        amount(plan.electricity_w() / 1000.0),
+      ]
+    }),
+  }
+}
+
+fn day_comfort_list(found: Schedule) -> Text {
+  claim if suits_every_period(found) {
+    result == "Every room is within {bounds(found.day.site.comfort)}.\n"
+  } else {
+    result.bytes
+      == "Rooms that miss {bounds(found.day.site.comfort)}:\n".bytes
+        + day_misses(found).flat_map(room => day_miss_line(found, room).bytes)
+  }
+
+  range = found.day.site.comfort
+  missed = day_misses(found)
+  if missed.is_empty() { return "Every room is within {bounds(range)}.\n" }
+
+  var text = "Rooms that miss {bounds(range)}:\n"
+  for room in missed { text.add(day_miss_line(found, room)) }
+  text
+}
+
+// Returns the positions of the rooms that are outside their range in any period.
+fn day_misses(found: Schedule) -> List<Size> {
+  claim every room in result { room < found.day.site.rooms.size }
+  claim result.is_empty() == suits_every_period(found)
+  claim every room in 0..found.day.site.rooms.size {
+    result.has(room) == not is_suited_all_day(found, room)
+  }
+
+  // They're in the school's order, and none comes twice.
+  claim every later in 0..result.size {
+    every earlier in 0..later { result[earlier] < result[later] }
+  }
+
+  var missed = List<Size>()
+  for room in 0..found.day.site.rooms.size {
+    invariant every listed in missed { listed < room }
+    invariant every done in 0..room { missed.has(done) == not is_suited_all_day(found, done) }
+    invariant missed.is_empty() == every done in 0..room { is_suited_all_day(found, done) }
+
+    if ever_misses(found, room) { missed.push(room) }
+  }
+
+  proof by_room_or_by_period(found)
+  missed
+}
+
+proof fn by_room_or_by_period(found: Schedule) {
+  claim suits_every_period(found)
+    == every room in 0..found.day.site.rooms.size { is_suited_all_day(found, room) }
+
+  prove every plan in found.plans {
+    plan.state.rooms.size == found.day.site.rooms.size
+      and plan.site.comfort == found.day.site.comfort
+  }
+
+  prove every plan in found.plans {
+    every room, state in plan.state.rooms {
+      if is_suited_all_day(found, room) { plan.site.comfort.allows(Reading.of(state.air)) }
+    }
+  }
+}
+
+fn ever_misses(found: Schedule, room: Size) -> Bool {
+  proved require room < found.day.site.rooms.size
+  claim result == not is_suited_all_day(found, room)
+
+  found.plans.any(plan => not faults_of(plan, room).is_empty())
+}
+
+spec fn is_suited_all_day(found: Schedule, room: Int) -> Bool {
+  every plan in found.plans {
+    plan.state.rooms.get(room) is some(state)
+      and found.day.site.comfort.allows(Reading.of(state.air))
+  }
+}
+
+fn faults_of(plan: Plan, room: Size) -> List<comfort.Fault> {
+  plan.site.comfort.faults(Reading.of(plan.state.rooms[room].air))
+}
+
+fn day_miss_line(found: Schedule, room: Size) -> Text {
+  claim result.starts_with("  {found.day.site.rooms[room].name}: ")
+
+  var phrases = List<Text>(), hours = Tenths(0)
+  for at, period in found.day.periods {
+    faults = faults_of(found.plans[at], room).map(fault => fault.words)
+    if faults.is_empty() { continue }
+    phrases.push("{faults.join(" and ")} in {period.name}")
+    hours += period.hours
+  }
+
+  "  {found.day.site.rooms[room].name}: {phrases.join("; ")} ({hours} hours)\n"
+}
+
+fn day_water_table(found: Schedule) -> Text {
+  var rows: List<List<Text>> = [
+    total_cells(found, "Drained from the coil", plan => litres_per_hour(plan.coil_water())),
+  ]
+  if found.plans.any(plan => plan.fog_water() > 0.0) {
+    rows.push(
+      total_cells(found, "Drained from the mixing box", plan => litres_per_hour(plan.fog_water()))
+    )
+  }
+
+  if found.plans.any(plan => plan.room_water() > 0.0) {
+    rows.push(
+      total_cells(found, "Condensed in the rooms", plan => litres_per_hour(plan.room_water()))
+    )
+  }
+
+  Table { headings: ["Water", "L/day"], rows }.text()
+}
+
+fn day_energy_table(found: Schedule) -> Text {
+  Table {
+    headings: ["Electricity", "kWh/day"],
+    rows: [
+      total_cells(found, "Chiller", plan => plan.chiller_w() / 1000.0),
+      total_cells(found, "Fan", plan => plan.fan_w() / 1000.0),
+      total_cells(found, "Reheat", plan => plan.reheat_w() / 1000.0),
+      total_cells(found, "Total", plan => plan.electricity_w() / 1000.0),
+    ],
+  }.text() + "A day is {found.day.periods.sum(period => Tenths(period.hours))} hours.\n"
+}
+
+fn total_cells(found: Schedule, name: Str, per_hour: fn(Plan) -> F64) -> List<Text> {
+  var total = 0.0
+  for at, period in found.day.periods { total += per_hour(found.plans[at]) * F64(period.hours) }
+  [name, amount(total)]
+}
+
+fn period_sections(found: Schedule) -> Text {
+  claim result.bytes == range_list(0, found.plans.size).flat_map(at => {
+    period_section(found.day.periods[at].name, found.plans[at]).bytes
+  })
+
+  var text = ""
+  for at, plan in found.plans { text.add(period_section(found.day.periods[at].name, plan)) }
+  text
+}
+
+fn period_section(name: Str, plan: Plan) -> Text {
+  // These are a single moment's tables, with their claims on fresh air, saturation and coil rows.
+  claim result
+    == "\n== {name} ==\n{supply_line(plan)}\n"
+      + "{room_table(room_lines(plan)).text()}\n"
+      + "{air_table(plan).text()}\n"
+      + "{coil_table(plan.state.cooling.rows).text()}{chilled_water_line(plan)}"
+
+  sections: List<Text> = [
+    "\n== {name} ==",
+    supply_line(plan),
+    room_table(room_lines(plan)).text(),
+    air_table(plan).text(),
+    coil_table(plan.state.cooling.rows).text() + chilled_water_line(plan),
+  ]
+  sections.join("\n")
+}

@@ -1,10 +1,12 @@
-// dry-air FILE [--supply CELSIUS]
+// dry-air FILE [--supply CELSIUS | --reset]
 import cli
 import io
 import system
 import ./air
+import ./day { Day }
 import ./report { Report }
-import ./school
+import ./schedule { Control }
+import ./school { School }
 import ./search { Grid, Refusal }
 import ./units { Celsius }
 
@@ -12,7 +14,8 @@ import ./units { Celsius }
 data Options {
   file: cli.FileOrDash,  // the school, as JSON, or - for standard input
   supply: Celsius?,      // try only this temperature off the coil
-}
+  reset: Bool,           // give each period its own temperature
+} where not (reset and supply is not none), "--supply and --reset can't be used together"
 
 Options is cli.Cli { file as "FILE", supply as "--supply CELSIUS" }
 
@@ -25,37 +28,28 @@ table Exit     | code: u8 {
 }
 
 fn main() -> u8 {
-  // The school that was read is searched, over the full grid unless one supply was asked for.
-  claim before search.best_plan(searched, grid) {
-    (any school.read(_) returned site { site == searched })
-      and any cli.read<Options>(_, _, _, _, _) returned options {
-        grid
-          == if options.supply is some(supply_c) {
-            Grid.at_supply(supply_c)
-          } else {
-            Grid.full(searched)
-          }
-      }
+  // The school that was read is answered, as a day if it has periods, and as the options ask.
+  claim before answer_moment(answered, supply) {
+    (any school.read(_) returned site { site == answered and site.periods is none })
+      and any cli.read<Options>(_, _, _, _, _) returned options { supply == options.supply }
   }
 
-  // A school that can be read is searched, and a plan that's found is written.
-  claim after school.read(_) returned _ { search.best_plan called }
-  claim after search.best_plan(_, _) returned _ { io.write_stdout called }
+  claim before answer_day(answered, control) {
+    (any school.read(_) returned site {
+      site.periods is some(entries) and answered == Day(site, entries)
+    }) and any cli.read<Options>(_, _, _, _, _) returned options { control == options.control() }
+  }
 
-  // All that's written is the report of the plan that was found, and the exit code is its verdict.
+  // A school that can be read gets one answer, which is all that's written and sets the exit code.
+  claim after school.read(_) returned _ { answer_moment called or answer_day called }
   claim io.write_stdout.calls.size <= 1
-  claim before io.write_stdout(text) {
-    any search.best_plan(_, _) returned plan { text == Report.of(plan).text.bytes }
-  }
-
   claim never uses Stdout except [io.write_stdout, cli.read, cli.report]
-  claim not io.write_stdout returned _ or any search.best_plan(_, _) returned plan {
-    result == if report.suits_every_room(plan) { 0 } else { 1 }
-  }
+  claim never uses Stdout except [answer_moment, answer_day, cli.read, cli.report]
+  claim every answer_moment(_, _) returned code { result == code }
+  claim every answer_day(_, _) returned code { result == code }
 
   // Without a report, the exit code says why.
   claim if io.write_stdout failed _ { result == 4 }
-  claim if search.best_plan failed _ { result == 3 }
   claim result >= 2 or io.write_stdout returned _ or cli.read<Options> failed _
 
   options = cli.read<Options>("dry-air") catch e { return cli.report(e) }
@@ -63,12 +57,76 @@ fn main() -> u8 {
     return stop(:bad_input, "{e}")
   }
 
-  grid = if options.supply is some(supply_c) { Grid.at_supply(supply_c) } else { Grid.full(site) }
+  entries = site.periods else return answer_moment(site, options.supply)
+  answer_day(Day(site, entries), options.control())
+}
+
+fn Options.control(self) -> Control {
+  claim (result is :reset) == @reset
+  claim if @supply is some(supply_c) { result == :hold(supply_c) } else { result is not :hold(_) }
+
+  if @supply is some(supply_c) { :hold(supply_c) } else if @reset { :reset } else { :hold_best }
+}
+
+fn answer_moment(site: School, supply: Celsius?) -> u8 {
+  // The school is searched, over the full grid unless one supply was asked for.
+  claim search.best_plan called
+  claim before search.best_plan(searched, grid) {
+    searched == site
+      and grid == if supply is some(supply_c) { Grid.at_supply(supply_c) } else { Grid.full(site) }
+  }
+
+  // All that's written is the report of the plan that was found, and the exit code is its verdict.
+  claim after search.best_plan(_, _) returned _ { io.write_stdout called }
+  claim before io.write_stdout(text) {
+    any search.best_plan(_, _) returned plan { text == Report.of(plan).text.bytes }
+  }
+
+  claim not io.write_stdout returned _ or any search.best_plan(_, _) returned plan {
+    result == if report.suits_every_room(plan) { 0 } else { 1 }
+  }
+
+  claim if search.best_plan failed _ { result == 3 }
+
+  grid = if supply is some(supply_c) { Grid.at_supply(supply_c) } else { Grid.full(site) }
   plan = search.best_plan(site, grid) catch refusal { return stop(:no_plan, explain(refusal)) }
-  findings = Report.of(plan)
+  write(Report.of(plan))
+}
+
+fn answer_day(school_day: Day, control: Control) -> u8 {
+  claim schedule.best_schedule called
+  claim before schedule.best_schedule(planned, asked) { planned == school_day and asked == control }
+
+  // All that's written is the report of the day that was found, and the exit code is its verdict.
+  claim after schedule.best_schedule(_, _) returned _ { io.write_stdout called }
+  claim before io.write_stdout(text) {
+    any schedule.best_schedule(_, _) returned found { text == Report.of_day(found).text.bytes }
+  }
+
+  claim not io.write_stdout returned _ or any schedule.best_schedule(_, _) returned found {
+    result == if report.suits_every_period(found) { 0 } else { 1 }
+  }
+
+  claim if schedule.best_schedule failed _ { result == 3 }
+
+  found = schedule.best_schedule(school_day, control) catch refusal {
+    return stop(:no_plan, explain_day(refusal))
+  }
+
+  write(Report.of_day(found))
+}
+
+fn write(findings: Report) -> u8 {
   io.write_stdout(findings.text) catch e { return stop(:output_lost, "output was lost: {e}") }
 
   if findings.is_comfortable { Exit.comfortable.code } else { Exit.rooms_missed.code }
+}
+
+fn explain_day(refusal: schedule.Refusal) -> Text {
+  match refusal {
+    :no_plan(period, reason) => "in {period}, {explain(reason)}"
+    :no_common_supply => "no one temperature suits all the periods, so try --reset"
+  }
 }
 
 fn explain(refusal: Refusal) -> Text {

@@ -63,3 +63,77 @@ test "lost output exits with 4" with scenarios {
     expect process.wait_for_exit(1m) == 4
   })
 }
+
+test "without periods, --reset changes nothing" with scenarios {
+  with_tool(() => {
+    tight = one_room.replace("600", "250")
+    run = run_command("-", input: tight)
+    expect run.stdout.starts_with("Supply ") and run_command("- --reset", input: tight) == run
+  })
+}
+
+const rainy_day = `
+  {
+    "outdoor": {"temperature_c": 32, "humidity_percent": 65},
+    "pupil": {"fresh_air_lps": 5},
+    "coil": {"rows": 6, "face_area_m2": 0.6, "water_lps": 1.5},
+    "rooms": [
+      {"name": "West", "pupils": 36, "max_airflow_lps": 450, "heat_w": 3600, "walls_w_per_k": 150},
+      {"name": "Shaded", "pupils": 40, "max_airflow_lps": 320, "heat_w": 300, "leak_lps": 30}
+    ],
+    "periods": [
+      {"name": "Rain", "hours": 2.5, "outdoor": {"temperature_c": 25, "humidity_percent": 98},
+       "rooms": [{"name": "West", "heat_w": 300}, {"name": "Shaded", "pupils": 30, "heat_w": 100}]},
+      {"name": "Afternoon", "hours": 4}
+    ]
+  }
+  `
+
+fn ending_with(period: Str) -> Text { rainy_day.replace(`"hours": 4}`, `"hours": 4}, ` + period) }
+
+test "a day exits with 1 just when a room is listed" with scenarios {
+  with_tool(() => {
+    cold = run_command("- --supply 13", input: rainy_day)
+    expect cold.exit_code == 0 and cold.stdout.count("Every room is within") == 1
+    expect cold.stdout.starts_with("Hold the supply at 13.0 °C off the coil all day.\n")
+
+    warm = run_command("- --supply 16", input: rainy_day)
+    expect warm.exit_code == 1 and warm.stdout.count("  West: ") == 1
+  })
+}
+
+test "a bad day exits with 2" with scenarios {
+  with_tool(() => {
+    library = `"hours": 4, "rooms": [{"name": "Library", "pupils": 5}]`
+    expect run_command("-", input: rainy_day.replace(`"hours": 4`, library))
+      == refused(2, "in Afternoon, the school has no room named Library")
+    expect run_command("-", input: rainy_day.replace(`"hours": 4`, `"hours": 21.6`))
+      == refused(2, `"periods": must add up to at most 24 hours`)
+
+    both = run_command("- --reset --supply 13", input: each(rainy_day, one_room))
+    expect both.exit_code == 2 and both.stdout == ""
+    expect both.stderr.contains("--supply and --reset can't be used together")
+  })
+}
+
+test "a period with no plan is named, with its own reason" with scenarios {
+  with_tool(() => {
+    assembly = `{"name": "Assembly", "hours": 1, "rooms": [{"name": "Shaded", "pupils": 65}]}`
+    reason = "Shaded needs 325.0 L/s of fresh air, which is more than its max_airflow_lps"
+    expect run_command(each("-", "- --reset"), input: ending_with(assembly))
+      == refused(3, "in Assembly, {reason}")
+    expect run_command("- --supply 6", input: ending_with(assembly))
+      == refused(3, "in Rain, no plan supplies air at 6.0 °C: the coil can't cool the air that far")
+  })
+}
+
+test "if no one temperature suits a day, --reset is suggested and works" with scenarios {
+  with_tool(() => {
+    chill = `{"name": "Chill", "hours": 1, "outdoor": {"temperature_c": 7, "humidity_percent": 50}}`
+    periods = `}], "periods": [{"name": "Noon", "hours": 1}, ` + chill + "]"
+    input = one_room.replace("600", "240").replace("}]", periods)
+    expect run_command("-", input: input)
+      == refused(3, "no one temperature suits all the periods, so try --reset")
+    expect run_command("- --reset", input: input).stdout.starts_with("Reset the supply for each")
+  })
+}

@@ -1,0 +1,19 @@
+#!/bin/sh
+# Compares the built program's reports of whole days with the ones that the owner gave.
+set -eu
+days=$(dirname "$0")/days
+
+# Takes the expected report and exit code, and then the school and any options.
+check() {
+  report=$1 expected=$2 school=$3
+  shift 3
+  code=0
+  "$PROGRAM" "$days/$school" "$@" > out || code=$?
+  diff "$days/$report" out
+  [ "$code" = "$expected" ] || { echo "$report: expected exit code $expected, not $code"; exit 1; }
+}
+
+check rain.txt 0 rain.json
+check rain_reset.txt 0 rain.json --reset
+check no_reheater.txt 1 no_reheater.json
+check recess_at_16.txt 1 recess.json --supply 16

@@ -90,7 +90,7 @@ fn first_without_plan(school_day: Day, supplies: [Celsius]) -> Int? {
     if has_no_plan(period, supplies) { result is some(first) and first <= at }
   }
 
-  school_day.periods.find_where(period => has_no_plan(period, supplies))
+  parallel.find_where(school_day.periods, period => has_no_plan(period, supplies))
 }
 
 fn has_no_plan(period: Period, supplies: [Celsius]) -> Bool {
@@ -104,7 +104,7 @@ fn survey(school_day: Day, supplies: [Celsius]) -> List<Trials> {
   claim result.size == school_day.periods.size
   claim every at, period in school_day.periods { result[at] == trials_of(period, supplies) }
 
-  school_day.periods.map(period => trials_of(period, supplies))
+  parallel.map(school_day.periods, period => trials_of(period, supplies))
 }
 
 fn trials_of(period: Period, supplies: [Celsius]) -> Trials {
@@ -132,7 +132,7 @@ fn plans_at(school_day: Day, chosen: [Celsius]) -> List<Plan> {
       and identical(plan, plan_at(school_day.periods[at].site, chosen[at]))
   }
 
-  List.filled_by(chosen.size, at => {
+  parallel.filled_by(chosen.size, at => {
     plan_at(school_day.periods[at].site, chosen[at]) else panic("the survey found this plan")
   })
 }

@@ -120,3 +120,15 @@ test "periods with no temperature in common can be reset, but not held" {
   plans = best_schedule(school_day, :reset).plans
   expect plans[0].setting.supply_c < 11 < plans[1].setting.supply_c
 }
+
+test "a period's reason is the one that it gets alone, though the day tries warmer supplies" {
+  site = small_school()
+  frost = Outdoor { temperature_c: 0, humidity_percent: 50 }
+  school_day =
+    Day(site, [with_heat("Noon", 0), PeriodEntry { name: "Frost", hours: 1, outdoor: frost }])
+  expect school_day.supplies().last() == 27
+  expect best_schedule(school_day, :hold_best) fails :no_plan(
+    "Frost",
+    :no_setting(26, :needs_heating),
+  )
+}

@@ -6,6 +6,8 @@ The rooms share one cooling coil and one fan, and each has a damper and an elect
     stet build -o tmp/dry-air
     tmp/dry-air examples/school.json
     tmp/dry-air examples/school.json --supply 15
+    tmp/dry-air examples/day.json
+    tmp/dry-air examples/day.json --reset
 
 The first run tries each supply temperature, a tenth of a degree apart, with each whole percentage
 of outdoor air. For each pair it chooses the rooms' airflows, and solves the loop of return air,
@@ -48,7 +50,7 @@ It's JSON, like [examples/school.json](examples/school.json). A field with no de
 | | `fin_w_per_k_m2` | 1300 | One row's air-side conductance for 1 m² of face, at 2.5 m/s |
 | `plant` | `chiller_cop` | 5 | Heat removed for each unit of electricity |
 | | `fan_w_per_lps` | 1.2 | The fan's power, which all ends up in the air |
-| | `hours_per_day` | 8 | For the daily totals |
+| | `hours_per_day` | 8 | For the daily totals, if there are no periods |
 | each of `rooms` | `name`, `pupils` | | Count the teacher as a pupil |
 | | `max_airflow_lps` | | The most that its duct carries |
 | | `heat_w` | 0 | Sun, lights and equipment |
@@ -56,12 +58,43 @@ It's JSON, like [examples/school.json](examples/school.json). A field with no de
 | | `leak_lps` | 0 | Outdoor air that gets in by doors and louvres |
 | | `extra_fresh_air_lps` | 0 | Needed on top of the pupils' allowance |
 | | `max_reheat_w` | no limit | Its reheater's size, or 0 if it has none |
+| each of `periods`, if any | `name`, `hours` | | 1 to 48 periods, in tenths of an hour, for at most 24 hours in all |
+| | `outdoor` | the school's | Both of its fields |
+| | `rooms` | no changes | Each has a room's `name`, and any of `pupils`, `heat_w` and `leak_lps` |
 
 The model is a steady state at sea level, with well-mixed rooms. The coil's conductances are typical
 ones, and haven't been compared with a real coil, so set `fin_w_per_k_m2` to match your data sheet.
 
+## A whole day
+A school with `periods`, like [examples/day.json](examples/day.json), is planned as a day. What a
+period leaves out comes from the school, and never from an earlier period. Rooms' names are matched
+ignoring case and surrounding spaces.
+
+One supply temperature is held all day, and each period gets the plan that `--supply` would give it
+alone. Every tenth is tried, from the chilled water's to the warmest period's outdoors, or the top
+of the comfort range if that's higher. Of those at which every period has a plan, the winner has the
+fewest rooms missed, then is nearest the range, then has least reheating, then least electricity,
+and then is coldest. Each period counts by its hours. `--supply` holds the temperature that you
+give, and `--reset` instead gives each period its own best.
+
+    Hold the supply at 13.1 °C off the coil all day.
+
+    Period     Hours  Supply °C  Outdoor air %  Air L/s  Drains L/h  Reheat W  Total kW
+    Morning      3.0       13.1            100      839       37.92       117      9.26
+    Rain         2.0       13.1            100      700       30.98       268      7.46
+    Afternoon    2.0       13.1             96     1252       62.65        95     15.75
+    Choir        1.0       13.1             96     1258       62.93         0     15.72
+
+The report goes on to one list of misses, the day's water and electricity, and each period's rooms,
+air and coil rows. If the day has no plan, the message names the first period that has none, or
+suggests `--reset` if each has one but no temperature suits them all.
+
+Each period takes one to two times as long as the school alone. The example takes 9 seconds on four
+cores, and 4 rooms in 48 periods take over two minutes.
+
 ## What's proved, and what's only tested
-Proved, for every run that isn't stopped by one of the checks further down:
+Proved, for every run that isn't stopped by one of the checks further down. In a day, what's said of
+a plan and its tables holds for each period, at its own supply temperature.
 - **Fresh air.** In every plan, each room gets at least its pupils' allowance, through a duct that's
   big enough. The figure under "Fresh L/s" is never below the allowance, or above what the room gets.
 - **Saturation.** No air in the model has a higher vapor pressure than the saturation formula
@@ -82,8 +115,16 @@ Proved, for every run that isn't stopped by one of the checks further down:
   or only plans that overheat. The reason that it then gives is only tested.
 - **A plan's figures are its own.** Its rooms, mix and coil are worked out from its own airflows and
   setting, each from the air that the part before it gives. The formulas for them are only tested.
-- **The output.** Apart from help, all that's printed is the report of the plan that was found. Once
-  it's written, the exit code is 0 if every room is comfortable, and 1 if not.
+- **Periods.** Each period is the school with just that period's changes, so a room's allowance is
+  for the pupils then in it. Its plan is the one that `--supply` gives that school alone.
+- **A day's temperatures.** No tenth is skipped, none gives a better held day than the reported one,
+  and no colder one gives as good a day. `--reset` gives each period its best, and never a worse day
+  than holding any of those tenths. A day is only refused if a period has no plan at any of them, in
+  which case the first is named, or if it's held and none suits every period.
+- **A day's misses.** The list has one line for each room that misses its range in any period, in
+  the school's order, and none for any other.
+- **The output.** Apart from help, all that's printed is the report of the plan or day that was
+  found. Once it's written, the exit code is 0 if every room is comfortable throughout, and 1 if not.
 
 The proofs about tables stop at which cell goes under which heading. Lining the cells up is only
 tested, by reading the rules back from the reports of generated schools.
@@ -99,6 +140,8 @@ Only tested:
   plan. Both are compared with brute force on schools of one or two rooms, with coils that are big
   enough and too small.
 - Reading the command line and the file, and the figures for water and electricity.
+- In a day: the line that gives the held temperature, the table of periods, the faults and hours on
+  a room's line, and that no temperature above the stated top is tried.
 
 A better plan than the reported one can exist, even with fewer rooms missed:
 - Single litres are only tried around a room's best step, so a narrow band of better airflows

@@ -124,7 +124,7 @@ a plan and its tables holds for each period, at its own supply temperature.
 - **A day's misses.** The list has one line for each room that misses its range in any period, in
   the school's order, and none for any other.
 - **The output.** Apart from help, all that's printed is the report of the plan or day that was
-  found. Once it's written, the exit code is 0 if every room is comfortable throughout, and 1 if not.
+  found. Once it's written, the exit code is 0 if every room is always comfortable, and 1 if not.
 
 The proofs about tables stop at which cell goes under which heading. Lining the cells up is only
 tested, by reading the rules back from the reports of generated schools.
@@ -141,7 +141,7 @@ Only tested:
   enough and too small.
 - Reading the command line and the file, and the figures for water and electricity.
 - In a day: the line that gives the held temperature, the table of periods, the faults and hours on
-  a room's line, and that no temperature above the stated top is tried.
+  a room's line, a refused period's reason, and that no temperature above the stated top is tried.
 
 A better plan than the reported one can exist, even with fewer rooms missed:
 - Single litres are only tried around a room's best step, so a narrow band of better airflows

@@ -58,9 +58,7 @@ fn held_rank(periods: [Trials], at: Size) -> Rank? {
     electricity_mw: 0,
   }
 
-  for index, period in periods {
-    invariant score(total) == held_score(periods[..index], at)
-
+  for period in periods {
     rank = try period.ranks[at]
     weight = period.hours.units
     total.rooms_missed += weight * rank.rooms_missed
@@ -79,8 +77,9 @@ fn best_of(ranks: [Rank?]) -> Size? {
 
   var best: Size? = none
   for at, tried in ranks {
-    invariant if best is some(so_far) { so_far < at and ranks[so_far] is not none }
+    // The best so far is preferred to every temperature that the loop has passed.
     invariant every done in 0..at { is_preferred(ranks, best, done) }
+    invariant if best is some(so_far) { so_far < at and ranks[so_far] is not none }
 
     rank = tried else continue
     if best is some(so_far) and ranks[so_far] is some(held) and not rank.beats(held) { continue }

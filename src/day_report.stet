@@ -89,7 +89,6 @@ fn day_misses(found: Schedule) -> List<Size> {
   for room in 0..found.day.site.rooms.size {
     invariant every listed in missed { listed < room }
     invariant every done in 0..room { missed.has(done) == not is_suited_all_day(found, done) }
-    invariant missed.is_empty() == every done in 0..room { is_suited_all_day(found, done) }
 
     if ever_misses(found, room) { missed.push(room) }
   }

@@ -53,19 +53,23 @@ fn best_by_hand(periods: [Period], warmest: Celsius) -> (List<Int>, Celsius) {
   days.min() else panic("some temperature suits these periods")
 }
 
-type Heat = Int where 0 <= it <= 3000
-type HalfDay = Tenths where 0.1 <= it <= 12
+// Each run takes seconds, so these are coarse.
+type HalfKilowatts = Int where 0 <= it <= 6
 
-test "a day is held or reset just as it would be by hand" (
-  heat_w: Heat,
-  hours: (HalfDay, HalfDay),
-) {
+table Shower | hours: PeriodHours {
+  brief      | 0.1
+  shorter    | 2.5
+  as_long    | 4
+  longer     | 20
+}
+
+test "a day is held or reset just as it would be by hand" (sun: HalfKilowatts, shower: Shower) {
   set_time_limit(120s)
   site = small_school()
   rain = Outdoor { temperature_c: 24, humidity_percent: 98 }
   school_day = Day(site, [
-    PeriodEntry { ..with_heat("Rain", 0), hours: PeriodHours(hours.0), outdoor: rain },
-    PeriodEntry { ..with_heat("Sun", heat_w), hours: PeriodHours(hours.1) },
+    PeriodEntry { ..with_heat("Rain", 0), hours: shower.hours, outdoor: rain },
+    PeriodEntry { ..with_heat("Sun", 500 * sun), hours: 4 },
   ])
 
   periods = school_day.periods

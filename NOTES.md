@@ -1,17 +1,22 @@
 # Notes
 
 ## Open questions about the spec
-- **Should "Drains L/h" in the table of periods count the mixing box's water?** The ticket's cases
-  have none. Here it's the coil's alone, as it is under the same heading for the coil's rows.
+- **May a period shut a room that still has pupils in it?** The ticket gives a shut room no air, and
+  SPEC.md says that no room's fresh air is cut below its pupils' allowance. Every room that the
+  ticket's cases shut is empty. Here rule 1 wins, and such a period is bad input. So an entry that
+  shuts a room needs `"pupils": 0` too, unless the school gives that room none. If `shut` should by
+  itself mean that the pupils have left, the refusal can go.
 
 ## Rules that must always hold
 In a day, rules 1, 2, 3 and 5 hold in every period.
 
-1. No room's fresh air is cut below the allowance of the pupils then in it.
+1. No room's fresh air is cut below the allowance of the pupils then in it. So only a room with
+   no pupils can be shut.
 2. Air is never reported above saturation.
 3. Every coil row is labeled either wet or dry, only a wet row drains water, and a dry row leaves
    the air's moisture as it was.
 4. Every room that misses its comfort range, in any period, is listed once, and no other room is.
+   A room has no range while it's shut.
 5. No heat or water appears or vanishes: what enters the school leaves it.
 6. Of the plans that were tried, none is as comfortable as the reported one with less reheating.
    A held day is compared as a whole, with the other held days.
@@ -20,6 +25,8 @@ In a day, rules 1, 2, 3 and 5 hold in every period.
 8. After a report, the exit code is 0 just when no room is listed.
 9. No temperature that's tried gives a better held day than the reported one.
 10. `--reset` never gives a worse day than holding any of those temperatures.
+11. A shut room adds nothing to its period's air, water or electricity.
+12. A file that shuts no room is answered as it was before rooms could be shut.
 
 ## Other rules
 - The plan with the fewest rooms missed wins, then the one nearest to the range, then the one with
@@ -30,7 +37,7 @@ In a day, rules 1, 2, 3 and 5 hold in every period.
 - Only the outdoor share of a room's supply counts as fresh air. Leaks don't.
 - A room whose duct can't carry its fresh air, even with nothing but outdoor air, gets the whole
   school refused.
-- An empty room still gets 1 L/s, and the supply always has at least 1% outdoor air.
+- An empty room that's open still gets 1 L/s, and the supply always has at least 1% outdoor air.
 - Airflows are whole litres a second, tried in steps of 2% and then to the litre around the best
   step. A room that can be comfortable with no reheating asks for the least air that does that.
 - If the coil can't cool all the air that the rooms want, each gets its fresh air first. The rest
@@ -57,3 +64,7 @@ In a day, rules 1, 2, 3 and 5 hold in every period.
 - The reason given for a period with no plan is the one that it gets as a school of its own, with
   the same `--supply` if there's one.
 - `--supply` with `--reset` is refused even for a school without periods.
+- "Drains L/h" in the table of periods is the coil's water alone.
+- A shut room's `extra_fresh_air_lps` isn't supplied, and its `heat_w` and `leak_lps` have no effect.
+  The heat and damp that build up in it aren't carried into a later period.
+- A period that shuts every room is refused for that, even if some of them have pupils.

@@ -4,49 +4,97 @@ import ./school { PeriodEntries, PeriodEntry, PeriodHours, Room, RoomChange, Sch
 import ./search { Grid }
 import ./units { Celsius }
 
-// `site` is the school as it is during this period.
-pub data Period { name: Text, hours: PeriodHours, site: School }
+// `site` is the school as it is during this period, without the rooms that are shut. `open_rooms`
+// has the position that each of its rooms has in the whole school.
+pub data Period { name: Text, hours: PeriodHours, site: School, open_rooms: List<Size> }
 
 pub type Day { pub readonly site: read School, pub readonly periods: List<Period> }
   claim not @periods.is_empty()
   claim every period in @periods {
-    period.site.rooms.size == @site.rooms.size
+    period.has_rooms_of(@site)
       and period.site.comfort == @site.comfort
       and period.site.coil == @site.coil
   }
 
-pub fn Day.new(site: School, entries: PeriodEntries) -> Day {
-  from site
-  claim result.site == site and result.periods.size == entries.size
-
-  // Each period comes from the school and its own entry, and never from an earlier period.
-  claim every at, entry in entries {
-    result.periods[at].name == entry.name
-      and result.periods[at].hours == entry.hours
-      and result.periods[at].site == school_during(site, entry)
-  }
-
-  periods = entries.map(entry => Period {
-    name: entry.name,
-    hours: entry.hours,
-    site: school_during(site, entry),
-  })
-
-  Day { site, periods }
+// Each of the period's rooms is one of the school's. They're in its order, and none comes twice.
+pub spec fn Period.has_rooms_of(self, whole: School) -> Bool {
+  @open_rooms.size == @site.rooms.size
+    and (every at, room in @open_rooms {
+      room < whole.rooms.size and @site.rooms[at].name == whole.rooms[room].name
+    })
+    and every later in 0..@open_rooms.size {
+      every earlier in 0..later { @open_rooms[earlier] < @open_rooms[later] }
+    }
 }
 
-fn school_during(site: School, entry: PeriodEntry) -> School {
-  claim result == School { ..site, outdoor: result.outdoor, rooms: result.rooms, periods: none }
-  claim result.outdoor == if entry.outdoor is some(outdoor) { outdoor } else { site.outdoor }
-  claim result.rooms.size == site.rooms.size
-  claim every at, room in site.rooms { is_changed_by(entry.rooms, room, result.rooms[at]) }
+pub type ShutError = every_room(period: Text)
 
-  School {
+pub ShutError is Shown {
+  fn text(self) -> Text {
+    match self {
+      :every_room(period) => "in {period}, every room is shut"
+    }
+  }
+}
+
+pub fn Day.new(site: School, entries: PeriodEntries) -> Day {
+  from site
+  claim succeeds == every entry in entries { Period(site, entry) succeeds }
+  claim if succeeds { result.site == site and result.periods.size == entries.size }
+
+  // Each period comes from the school and its own entry, and never from an earlier period.
+  claim if succeeds {
+    every at, entry in entries { result.periods[at] == Period(site, entry) }
+  }
+
+  Day { site, periods: entries.map(entry => Period(site, entry)) }
+}
+
+fn Period.new(site: School, entry: PeriodEntry) -> Period {
+  claim if succeeds { result.name == entry.name and result.hours == entry.hours }
+  claim if succeeds {
+    result.site
+        == School { ..site, outdoor: result.site.outdoor, rooms: result.site.rooms, periods: none }
+      and result.site.outdoor == if entry.outdoor is some(outdoor) { outdoor } else { site.outdoor }
+  }
+
+  // The period has just the rooms that its entry doesn't shut, each with the entry's changes.
+  claim if succeeds { result.has_rooms_of(site) }
+  claim if succeeds {
+    every at, room in site.rooms { result.open_rooms.has(at) == not shuts(entry.rooms, room) }
+  }
+
+  claim if succeeds {
+    every at, room in result.open_rooms {
+      is_changed_by(entry.rooms, site.rooms[room], result.site.rooms[at])
+    }
+  }
+
+  claim (fails :every_room(_)) == every room in site.rooms { shuts(entry.rooms, room) }
+  claim if fails :every_room(period) { period == entry.name }
+
+  var open_rooms = List<Size>()
+  for at, room in site.rooms {
+    if not is_shut(room, entry.rooms) { open_rooms.push(at) }
+  }
+
+  if open_rooms.is_empty() { fail ShutError.every_room(entry.name) }
+
+  during = School {
     ..site,
     outdoor: entry.outdoor else site.outdoor,
-    rooms: site.rooms.map(room => changed_room(room, entry.rooms)),
+    rooms: open_rooms.map(at => changed_room(site.rooms[at], entry.rooms)),
     periods: none,
   }
+
+  Period { name: entry.name, hours: entry.hours, site: during, open_rooms }
+}
+
+fn is_shut(room: Room, changes: [RoomChange]) -> Bool {
+  claim result == shuts(changes, room)
+
+  key = unicode.name_key(room.name)
+  changes.any(change => change.shut and unicode.name_key(change.name) == key)
 }
 
 fn changed_room(room: Room, changes: [RoomChange]) -> Room {
@@ -73,6 +121,10 @@ spec fn is_changed_by(changes: [RoomChange], usual: Room, now: Room) -> Bool {
         and now.heat_w == (change.heat_w else usual.heat_w)
         and now.leak_lps == (change.leak_lps else usual.leak_lps)
     }
+}
+
+spec fn shuts(changes: [RoomChange], room: Room) -> Bool {
+  any change in changes { names(change, room) and change.shut }
 }
 
 spec fn names(change: RoomChange, room: Room) -> Bool {

@@ -1,4 +1,4 @@
-import ./samples { classroom, school_of }
+import ./samples { classroom, school_of, shut }
 import ./school { Outdoor }
 
 fn weather(name: Str, temperature_c: Celsius) -> PeriodEntry {
@@ -19,7 +19,7 @@ test "what a period leaves out comes from the school, and not from the period be
   expect periods[0].site.rooms
     == [site.rooms[0], Room { ..usual, pupils: 0, heat_w: 0, leak_lps: 0 }]
   expect periods[1].site == school_of([site.rooms[0], Room { ..usual, heat_w: 4000 }])
-  expect periods[2] == Period { name: "Usual", hours: 3, site }
+  expect periods[2] == Period { name: "Usual", hours: 3, site, open_rooms: [0, 1] }
 }
 
 test "supplies go up to the warmest period's outdoors, or the top of the range" {
@@ -28,4 +28,31 @@ test "supplies go up to the warmest period's outdoors, or the top of the range" 
   expect supplies.size == 219 and supplies.first() == 6.7 and supplies.last() == 28.5
   expect Day(site, [weather("A", 22)]).supplies().last() == 26
   expect Day(site, [weather("A", 22), PeriodEntry { name: "B", hours: 1 }]).supplies().last() == 31
+}
+
+test "a shut room is left out of its own period, and of no other" {
+  site = school_of([classroom("1A", 100), classroom("Café", 200), classroom("Hall", 300)])
+  periods = Day(site, [
+    PeriodEntry {
+      name: "Club",
+      hours: 1,
+      rooms: [RoomChange { name: "Hall", pupils: 5 }, shut(" CAFÉ ")],
+    },
+    PeriodEntry { name: "Usual", hours: 1 },
+    PeriodEntry { name: "Open", hours: 1, rooms: [RoomChange { name: "Café", shut: false }] },
+  ]).periods
+
+  expect periods[0].site == school_of([site.rooms[0], Room { ..site.rooms[2], pupils: 5 }])
+  expect periods[0].open_rooms == [0, 2]
+  expect periods[1].site == site and periods[2].site == site
+}
+
+test "the first period that shuts every room is refused" {
+  site = school_of([classroom("1A", 0), classroom("1B", 0)])
+  night = PeriodEntry { name: "Night", hours: 1, rooms: [shut("1B"), shut("1A")] }
+  expect Day(site, [
+    weather("Rain", 25),
+    night,
+    PeriodEntry { ..night, name: "Dawn" },
+  ]) fails :every_room("Night")
 }

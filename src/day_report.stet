@@ -101,14 +101,16 @@ proof fn by_room_or_by_period(found: Schedule) {
   claim suits_every_period(found)
     == every room in 0..found.day.site.rooms.size { is_suited_all_day(found, room) }
 
-  prove every plan in found.plans {
-    plan.state.rooms.size == found.day.site.rooms.size
+  prove every at, plan in found.plans {
+    plan.state.rooms.size == found.day.periods[at].open_rooms.size
       and plan.site.comfort == found.day.site.comfort
   }
 
-  prove every plan in found.plans {
-    every room, state in plan.state.rooms {
-      if is_suited_all_day(found, room) { plan.site.comfort.allows(Reading.of(state.air)) }
+  prove every at, plan in found.plans {
+    every place, room in found.day.periods[at].open_rooms {
+      if is_suited_all_day(found, room) {
+        plan.site.comfort.allows(Reading.of(plan.state.rooms[place].air))
+      }
     }
   }
 }
@@ -117,18 +119,35 @@ fn ever_misses(found: Schedule, room: Size) -> Bool {
   proved require room < found.day.site.rooms.size
   claim result == not is_suited_all_day(found, room)
 
-  found.plans.any(plan => not faults_of(plan, room).is_empty())
+  for at in 0..found.plans.size {
+    if not faults_of(found, at, room).is_empty() { return true }
+  }
+
+  false
 }
 
 spec fn is_suited_all_day(found: Schedule, room: Int) -> Bool {
-  every plan in found.plans {
-    plan.state.rooms.get(room) is some(state)
-      and found.day.site.comfort.allows(Reading.of(state.air))
+  every at in 0..found.plans.size { is_suited_in(found, at, room) }
+}
+
+// A room has no comfort range while it's shut.
+spec fn is_suited_in(found: Schedule, period: Int, room: Int) -> Bool {
+  0 <= period < found.plans.size and every place, open in found.day.periods[period].open_rooms {
+    if open == room {
+      found.plans[period].state.rooms.get(place) is some(state)
+        and found.day.site.comfort.allows(Reading.of(state.air))
+    }
   }
 }
 
-fn faults_of(plan: Plan, room: Size) -> List<comfort.Fault> {
-  plan.site.comfort.faults(Reading.of(plan.state.rooms[room].air))
+// `room` is a position in the whole school.
+fn faults_of(found: Schedule, period: Size, room: Size) -> List<comfort.Fault> {
+  proved require period < found.plans.size
+  claim result.is_empty() == is_suited_in(found, period, room)
+
+  place = found.day.periods[period].open_rooms.find(room) else return []
+  plan = found.plans[period]
+  plan.site.comfort.faults(Reading.of(plan.state.rooms[place].air))
 }
 
 fn day_miss_line(found: Schedule, room: Size) -> Text {
@@ -136,7 +155,7 @@ fn day_miss_line(found: Schedule, room: Size) -> Text {
 
   var phrases = List<Text>(), hours = Tenths(0)
   for at, period in found.day.periods {
-    faults = faults_of(found.plans[at], room).map(fault => fault.words)
+    faults = faults_of(found, at, room).map(fault => fault.words)
     if faults.is_empty() { continue }
     phrases.push("{faults.join(" and ")} in {period.name}")
     hours += period.hours

@@ -40,8 +40,16 @@ fn main() -> u8 {
     }) and any cli.read<Options>(_, _, _, _, _) returned options { control == options.control() }
   }
 
-  // A school that can be read gets one answer, which is all that's written and sets the exit code.
-  claim after school.read(_) returned _ { answer_moment called or answer_day called }
+  // A school that can be read gets one answer, which is all that's written and sets the exit code,
+  // unless a period shuts what it may not.
+  claim after school.read(_) returned _ {
+    answer_moment called or answer_day called or Day.new failed _
+  }
+
+  claim before Day.new(divided, entries) {
+    any school.read(_) returned site { site == divided and site.periods == entries }
+  }
+
   claim io.write_stdout.calls.size <= 1
   claim never uses Stdout except [io.write_stdout, cli.read, cli.report]
   claim never uses Stdout except [answer_moment, answer_day, cli.read, cli.report]
@@ -49,6 +57,7 @@ fn main() -> u8 {
   claim every answer_day(_, _) returned code { result == code }
 
   // Without a report, the exit code says why.
+  claim if Day.new failed _ { result == 2 }
   claim if io.write_stdout failed _ { result == 4 }
   claim result >= 2 or io.write_stdout returned _ or cli.read<Options> failed _
 
@@ -58,7 +67,8 @@ fn main() -> u8 {
   }
 
   entries = site.periods else return answer_moment(site, options.supply)
-  answer_day(Day(site, entries), options.control())
+  school_day = Day(site, entries) catch e { return stop(:bad_input, "{e}") }
+  answer_day(school_day, options.control())
 }
 
 fn Options.control(self) -> Control {

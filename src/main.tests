@@ -137,3 +137,30 @@ test "if no one temperature suits a day, --reset is suggested and works" with sc
     expect run_command("- --reset", input: input).stdout.starts_with("Reset the supply for each")
   })
 }
+
+const with_band = `
+  {
+    "outdoor": {"temperature_c": 30, "humidity_percent": 78},
+    "pupil": {"fresh_air_lps": 5},
+    "coil": {"rows": 4, "face_area_m2": 0.8, "water_lps": 2},
+    "rooms": [
+      {"name": "2A", "pupils": 34, "max_airflow_lps": 600, "heat_w": 2400, "walls_w_per_k": 150},
+      {"name": "Music", "pupils": 24, "max_airflow_lps": 400, "heat_w": 300, "leak_lps": 30}
+    ],
+    "periods": [
+      {"name": "Lessons", "hours": 6},
+      {"name": "Band", "hours": 2, "rooms": [{"name": "2A", "pupils": 0, "shut": true}]}
+    ]
+  }
+  `
+
+test "shutting every room, or a shut that isn't true or false, exits with 2" with scenarios {
+  with_tool(() => {
+    night = with_band
+      .replace(`"Band", "hours": 2`, `"Night", "hours": 10`)
+      .replace("true}", `true}, {"name": "Music", "pupils": 0, "shut": true}`)
+    expect run_command("-", input: night) == refused(2, "in Night, every room is shut")
+    expect run_command("-", input: with_band.replace("true", `"yes"`))
+      == refused(2, `"periods[1].rooms[0].shut": must be true or false`)
+  })
+}

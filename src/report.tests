@@ -1,7 +1,7 @@
 import ./circuit { Setting }
 import ./coil { Coil }
 import ./day { Day }
-import ./samples { classroom, school_of }
+import ./samples { classroom, school_of, shut }
 import ./school { Outdoor, PeriodEntry, Plant, Pupil, Room, RoomChange, School }
 import ./search { Grid }
 
@@ -255,4 +255,18 @@ test "a steady day has one moment's tables and totals, however finely it's cut" 
   expect text.ends_with(
     "A day is 4.8 hours.\n" + periods.map(period => "\n== {period.name} ==\n{tables}\n").join("")
   )
+}
+
+test "a period adds nothing to a shut room's misses, and the other rooms keep their own" {
+  site = school_of([classroom("Hot", 9000), classroom("Fine", 3000), classroom("Last", 3000)])
+  sunny = RoomChange { name: "Last", heat_w: 9000 }
+  lessons = PeriodEntry { name: "Lessons", hours: 5 }
+  club = PeriodEntry { name: "Club", hours: 2, rooms: [shut("Hot"), sunny] }
+  band = PeriodEntry { name: "Band", hours: 1, rooms: [shut("Hot"), shut("Last")] }
+  expect day_report_of(site, 15, [lessons, club, band]).text.split_text("\n\n").get(2) == """
+    Rooms that miss 23.0 to 26.0 °C and 40.0 to 65.0% RH:
+      Hot: too warm in Lessons (5.0 hours)
+      Last: too warm in Club (2.0 hours)
+    """
+  expect day_report_of(site, 15, [band]).is_comfortable
 }

@@ -1,6 +1,6 @@
 // Schools for the tests of several modules.
 import ./coil { Coil }
-import ./school { Outdoor, Pupil, Room, School }
+import ./school { Outdoor, Pupil, Room, RoomChange, School }
 import ./units
 
 pub fn classroom(name: Str, heat_w: units.Watts) -> Room {
@@ -16,3 +16,5 @@ pub fn school_of(rooms: school.Rooms) -> School {
     rooms,
   }
 }
+
+pub fn shut(name: Str) -> RoomChange { RoomChange { name, pupils: 0, shut: true } }

@@ -79,6 +79,7 @@ pub data RoomChange is Json {
   pupils: Pupils? = none,
   heat_w: Watts? = none,
   leak_lps: ExtraAir? = none,
+  shut: Bool = false,
 }
 
 pub type PeriodHours = Tenths where 0 < it <= 24, "must be above 0, and at most 24"

@@ -95,3 +95,10 @@ test "a period can't change a room's duct, or go outside a field's range" {
   expect changes_refusal(`{"name": "1A", "pupils": -1}`)
     == `"periods[0].rooms[0].pupils": must be 0 to 10000`
 }
+
+test "shut is true or false, and only a period's rooms take it" {
+  expect changes_refusal(`{"name": "1A", "shut": ` + each("true", "false") + "}") == "accepted"
+  expect changes_refusal(`{"name": "1A", "shut": ` + each(`"yes"`, "1", "null") + "}")
+    .starts_with(`"periods[0].rooms[0].shut": `)
+  expect refusal("30", `30, "shut": ` + each("true", "false")).contains("isn't allowed here")
+}

@@ -27,12 +27,14 @@ pub spec fn Period.has_rooms_of(self, whole: School) -> Bool {
     }
 }
 
-pub type ShutError = every_room(period: Text)
+pub type ShutError = every_room(period: Text) | has_pupils(period: Text, room: Text)
 
 pub ShutError is Shown {
   fn text(self) -> Text {
     match self {
       :every_room(period) => "in {period}, every room is shut"
+      :has_pupils(period, room) =>
+        "in {period}, {room} is shut but its pupils need fresh air: set its pupils to 0 or open it"
     }
   }
 }
@@ -70,8 +72,21 @@ fn Period.new(site: School, entry: PeriodEntry) -> Period {
     }
   }
 
+  // No pupil is left in a room that gets no air.
+  claim if succeeds {
+    every at, room in site.rooms {
+      result.open_rooms.has(at) or changed_room(room, entry.rooms).pupils == 0
+    }
+  }
+
+  // It's only refused for one of these reasons.
   claim (fails :every_room(_)) == every room in site.rooms { shuts(entry.rooms, room) }
   claim if fails :every_room(period) { period == entry.name }
+  claim if fails :has_pupils(period, name) {
+    period == entry.name and any room in site.rooms {
+      room.name == name and shuts(entry.rooms, room) and changed_room(room, entry.rooms).pupils > 0
+    }
+  }
 
   var open_rooms = List<Size>()
   for at, room in site.rooms {
@@ -79,6 +94,11 @@ fn Period.new(site: School, entry: PeriodEntry) -> Period {
   }
 
   if open_rooms.is_empty() { fail ShutError.every_room(entry.name) }
+  for room in site.rooms {
+    if is_shut(room, entry.rooms) and changed_room(room, entry.rooms).pupils > 0 {
+      fail ShutError.has_pupils(entry.name, room.name)
+    }
+  }
 
   during = School {
     ..site,

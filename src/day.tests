@@ -56,3 +56,19 @@ test "the first period that shuts every room is refused" {
     PeriodEntry { ..night, name: "Dawn" },
   ]) fails :every_room("Night")
 }
+
+fn club(take change: RoomChange) -> PeriodEntries {
+  [PeriodEntry { name: "Club", hours: 1, rooms: [change] }]
+}
+
+test "a room can only be shut if that period leaves no pupil in it" {
+  store = Room { ..classroom("Store", 0), pupils: 0, extra_fresh_air_lps: 25 }
+  site = school_of([classroom("Hall", 0), classroom("1A", 0), store])
+  expect Day(site, club(RoomChange { name: "1a", shut: true })) fails :has_pupils("Club", "1A")
+  expect Day(site, club(RoomChange { name: "Store", pupils: 1, shut: true })) fails :has_pupils(
+    "Club",
+    "Store",
+  )
+  expect Day(site, club(RoomChange { name: "1A", pupils: 0, shut: true })) succeeds
+  expect Day(site, club(RoomChange { name: "Store", shut: true })) succeeds
+}

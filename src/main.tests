@@ -164,3 +164,13 @@ test "shutting every room, or a shut that isn't true or false, exits with 2" wit
       == refused(2, `"periods[1].rooms[0].shut": must be true or false`)
   })
 }
+
+test "shutting a room with pupils in it exits with 2, and says what to change" with scenarios {
+  with_tool(() => {
+    input = with_band.replace(`"pupils": 0, `, "")
+    expect run_command(each("-", "- --reset", "- --supply 13"), input: input) == refused(
+      2,
+      "in Band, 2A is shut but its pupils need fresh air: set its pupils to 0 or open it",
+    )
+  })
+}

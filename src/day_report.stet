@@ -203,28 +203,40 @@ fn total_cells(found: Schedule, name: Str, per_hour: fn(Plan) -> F64) -> List<Te
 
 fn period_sections(found: Schedule) -> Text {
   claim result.bytes == range_list(0, found.plans.size).flat_map(at => {
-    period_section(found.day.periods[at].name, found.plans[at]).bytes
+    period_section(found.day.site, found.day.periods[at], found.plans[at]).bytes
   })
 
   var text = ""
-  for at, plan in found.plans { text.add(period_section(found.day.periods[at].name, plan)) }
+  for at, plan in found.plans {
+    text.add(period_section(found.day.site, found.day.periods[at], plan))
+  }
+
   text
 }
 
-fn period_section(name: Str, plan: Plan) -> Text {
+fn period_section(whole: School, period: Period, plan: Plan) -> Text {
   // These are a single moment's tables, with their claims on fresh air, saturation and coil rows.
   claim result
-    == "\n== {name} ==\n{supply_line(plan)}\n"
-      + "{room_table(room_lines(plan)).text()}\n"
+    == "\n== {period.name} ==\n{supply_line(plan)}\n"
+      + "{room_table(room_lines(plan)).text()}{shut_line(whole, period)}\n"
       + "{air_table(plan).text()}\n"
       + "{coil_table(plan.state.cooling.rows).text()}{chilled_water_line(plan)}"
 
   sections: List<Text> = [
-    "\n== {name} ==",
+    "\n== {period.name} ==",
     supply_line(plan),
-    room_table(room_lines(plan)).text(),
+    room_table(room_lines(plan)).text() + shut_line(whole, period),
     air_table(plan).text(),
     coil_table(plan.state.cooling.rows).text() + chilled_water_line(plan),
   ]
   sections.join("\n")
+}
+
+fn shut_line(whole: School, period: Period) -> Text {
+  var names = List<Text>()
+  for at, room in whole.rooms {
+    if not period.open_rooms.has(at) { names.push(room.name) }
+  }
+
+  if names.is_empty() { "" } else { "Shut: {names.join(", ")}\n" }
 }

@@ -6,8 +6,10 @@ import ./air { Air }
 import ./circuit { Plan }
 import ./coil { Row }
 import ./comfort { Comfort, Reading }
+import ./day { Period }
 import ./fresh_air
 import ./schedule { Schedule }
+import ./school { School }
 import ./units { Airflow, Tenths, to_tenths }
 
 pub data RoomLine {

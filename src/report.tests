@@ -2,7 +2,7 @@ import ./circuit { Setting }
 import ./coil { Coil }
 import ./day { Day }
 import ./samples { classroom, school_of, shut }
-import ./school { Outdoor, PeriodEntry, Plant, Pupil, Room, RoomChange, School }
+import ./school { Outdoor, PeriodEntry, Plant, Pupil, Room, RoomChange }
 import ./search { Grid }
 
 fn report_of(site: School, supply_c: units.Celsius, airflows: [Airflow]) -> Report {
@@ -269,4 +269,25 @@ test "a period adds nothing to a shut room's misses, and the other rooms keep th
       Last: too warm in Club (2.0 hours)
     """
   expect day_report_of(site, 15, [band]).is_comfortable
+}
+
+test "a period with shut rooms reads as a school without them, but for one line" {
+  // These have no plan when they're open: one overheats, and the other's duct is too small.
+  kiln = Room { ..classroom("KILN", 90_000), max_airflow_lps: 250, leak_lps: 500 }
+  lab = Room { ..classroom("Lab", 0), extra_fresh_air_lps: 900, walls_w_per_k: 5000 }
+
+  // Tight ducts leave few settings to try, which keeps this quick.
+  shaded = Room { ..classroom("1A", 0), max_airflow_lps: 250 }
+  rooms = [kiln, shaded, lab, Room { ..shaded, name: "1B", heat_w: 4000 }]
+  names = each("KILN, Lab", "KILN, 1A, Lab", "KILN, Lab, 1B")
+  changes = names.lower_ascii().split(',').map(name => shut(name)).reversed()
+  left = rooms.filter(room => not names.contains(room.name))
+
+  control = each(schedule.Control.hold_best, :hold(15), :reset)
+  club = PeriodEntry { name: "Club", hours: 2 }
+  with_shut = Day(school_of(copy rooms), [PeriodEntry { ..club, rooms: changes }])
+  report = Report.of_day(schedule.best_schedule(with_shut, control))
+  without = Report.of_day(schedule.best_schedule(Day(school_of(left), [club]), control))
+  expect report
+    == Report { ..without, text: without.text.replace("\nAir  ", "Shut: {names}\n\nAir  ") }
 }

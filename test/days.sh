@@ -17,3 +17,8 @@ check rain.txt 0 rain.json
 check rain_reset.txt 0 rain.json --reset
 check no_reheater.txt 1 no_reheater.json
 check recess_at_16.txt 1 recess.json --supply 16
+check band.txt 0 band.json
+check band_reset.txt 0 band.json --reset
+check science_club_at_13.5.txt 1 science_club.json --supply 13.5
+check kiln_store_at_13.txt 0 kiln_store.json --supply 13
+check left_open_at_13.txt 0 left_open.json --supply 13

@@ -1,0 +1,13 @@
+{
+  "outdoor": {"temperature_c": 30, "humidity_percent": 78},
+  "pupil": {"fresh_air_lps": 5},
+  "coil": {"rows": 4, "face_area_m2": 0.8, "water_lps": 2},
+  "rooms": [
+    {"name": "2A", "pupils": 34, "max_airflow_lps": 600, "heat_w": 2400, "walls_w_per_k": 150},
+    {"name": "Music", "pupils": 24, "max_airflow_lps": 400, "heat_w": 300, "leak_lps": 30}
+  ],
+  "periods": [
+    {"name": "Lessons", "hours": 5.5},
+    {"name": "Band", "hours": 2, "rooms": [{"name": "2A", "pupils": 0, "shut": true}]}
+  ]
+}

@@ -72,6 +72,13 @@ fn Period.new(site: School, entry: PeriodEntry) -> Period {
     }
   }
 
+  // An entry that shuts nothing is never refused, and keeps every room in its place.
+  claim if every change in entry.rooms { not change.shut } {
+    succeeds
+      and result.open_rooms.size == site.rooms.size
+      and every at, room in result.open_rooms { room == at }
+  }
+
   // No pupil is left in a room that gets no air.
   claim if succeeds {
     every at, room in site.rooms {

@@ -60,7 +60,7 @@ It's JSON, like [examples/school.json](examples/school.json). A field with no de
 | | `max_reheat_w` | no limit | Its reheater's size, or 0 if it has none |
 | each of `periods`, if any | `name`, `hours` | | 1 to 48 periods, in tenths of an hour, for at most 24 hours in all |
 | | `outdoor` | the school's | Both of its fields |
-| | `rooms` | no changes | Each has a room's `name`, and any of `pupils`, `heat_w` and `leak_lps` |
+| | `rooms` | no changes | Each has a room's `name`, and any of `pupils`, `heat_w`, `leak_lps` and `shut` |
 
 The model is a steady state at sea level, with well-mixed rooms. The coil's conductances are typical
 ones, and haven't been compared with a real coil, so set `fin_w_per_k_m2` to match your data sheet.
@@ -79,18 +79,33 @@ give, and `--reset` instead gives each period its own best.
 
     Hold the supply at 13.1 °C off the coil all day.
 
-    Period     Hours  Supply °C  Outdoor air %  Air L/s  Drains L/h  Reheat W  Total kW
-    Morning      3.0       13.1            100      839       37.92       117      9.26
-    Rain         2.0       13.1            100      700       30.98       268      7.46
-    Afternoon    2.0       13.1             96     1252       62.65        95     15.75
-    Choir        1.0       13.1             96     1258       62.93         0     15.72
+    Period        Hours  Supply °C  Outdoor air %  Air L/s  Drains L/h  Reheat W  Total kW
+    Morning         3.0       13.1            100      839       37.92       117      9.26
+    Rain            2.0       13.1            100      700       30.98       268      7.46
+    Afternoon       2.0       13.1             96     1252       62.65        95     15.75
+    Choir           1.0       13.1             96     1258       62.93         0     15.72
+    After school    2.0       13.1             91      133        6.49        95      1.73
 
 The report goes on to one list of misses, the day's water and electricity, and each period's rooms,
 air and coil rows. If the day has no plan, the message names the first period that has none, or
 suggests `--reset` if each has one but no temperature suits them all.
 
-Each period takes one to two times as long as the school alone. The example takes 9 seconds on four
-cores, and 4 rooms in 48 periods take over two minutes.
+Each period takes one to two times as long as the school alone. The example takes 5 to 10 seconds on
+four cores, and 4 rooms in 48 periods take over two minutes.
+
+### Shutting a room
+A period can shut a room's damper, with an entry like `{"name": "1B", "pupils": 0, "shut": true}`.
+The room gets no air and no reheating, and has no comfort range. The period is planned as it would
+be in a school without that room, and the room is open again in the next one. In the example, only
+Music is open after school. That takes 1.73 kW, where leaving the empty rooms open takes 10.41.
+
+    Room     °C  RH %  Air L/s  Fresh L/s  Needs L/s  Reheat W
+    Music  26.0  65.0      133      121.0      120.0        95
+    Shut: 1A west, 1B, 1C shaded
+
+Pupils always get their fresh air, so a shut room has to be empty: give it `"pupils": 0`, unless the
+school gives it none. A period that shuts a room with pupils in it, or shuts every room, is bad
+input, and is named.
 
 ## What's proved, and what's only tested
 Proved, for every run that isn't stopped by one of the checks further down. In a day, what's said of
@@ -117,12 +132,16 @@ a plan and its tables holds for each period, at its own supply temperature.
   setting, each from the air that the part before it gives. The formulas for them are only tested.
 - **Periods.** Each period is the school with just that period's changes, so a room's allowance is
   for the pupils then in it. Its plan is the one that `--supply` gives that school alone.
+- **Shut rooms.** The school that a period's plan is worked out for has just the rooms that the
+  period doesn't shut, so a shut room adds nothing to the plan's air, water or electricity. No room
+  is shut with a pupil in it. Shutting is only refused for that, or for shutting every room. A period
+  that shuts nothing keeps every room, in its place.
 - **A day's temperatures.** No tenth is skipped, none gives a better held day than the reported one,
   and no colder one gives as good a day. `--reset` gives each period its best, and never a worse day
   than holding any of those tenths. A day is only refused if a period has no plan at any of them, in
   which case the first is named, or if it's held and none suits every period.
-- **A day's misses.** The list has one line for each room that misses its range in any period, in
-  the school's order, and none for any other.
+- **A day's misses.** The list has one line for each room that misses its range in any period in
+  which it's open, in the school's order, and none for any other.
 - **The output.** Apart from help, all that's printed is the report of the plan or day that was
   found. Once it's written, the exit code is 0 if every room is always comfortable, and 1 if not.
 
@@ -142,6 +161,8 @@ Only tested:
 - Reading the command line and the file, and the figures for water and electricity.
 - In a day: the line that gives the held temperature, the table of periods, the faults and hours on
   a room's line, a refused period's reason, and that no temperature above the stated top is tried.
+- The line that names the shut rooms, and that a file which shuts none gets the same report as it
+  did before rooms could be shut.
 
 A better plan than the reported one can exist, even with fewer rooms missed:
 - Single litres are only tried around a room's best step, so a narrow band of better airflows

@@ -15,6 +15,10 @@
      "rooms": [{"name": "1A west", "heat_w": 400}, {"name": "1B", "heat_w": 400}]},
     {"name": "Afternoon", "hours": 2},
     {"name": "Choir", "hours": 1,
-     "rooms": [{"name": "1B", "pupils": 28}, {"name": "Music", "pupils": 36, "leak_lps": 20}]}
+     "rooms": [{"name": "1B", "pupils": 28}, {"name": "Music", "pupils": 36, "leak_lps": 20}]},
+    {"name": "After school", "hours": 2,
+     "rooms": [{"name": "1A west", "pupils": 0, "shut": true},
+               {"name": "1B", "pupils": 0, "shut": true},
+               {"name": "1C shaded", "pupils": 0, "shut": true}]}
   ]
 }

@@ -120,14 +120,14 @@ a plan and its tables holds for each period, at its own supply temperature.
   air lost in it.
 - **Misses.** The report's list has one line for each room whose reading is outside the comfort
   range, and none for any other.
-- **The least reheating, of the plans tried.** No plan that the search tries is as comfortable as
-  the reported one with less reheating, to the nearest watt, or misses fewer rooms. That leaves out
-  plans that take a room past 60 °C, which are never reported. No supply temperature or share is
-  skipped. For a given supply, a room's airflow is chosen in steps of at most 2% of that airflow,
-  whatever its duct: no band of airflows that wide all suit it better than the one it asks for.
+- **The least reheating, of the plans tried.** No plan that the search tries misses fewer rooms than
+  the reported one, or is as comfortable with less reheating, to the nearest watt. Plans that take a
+  room past 60 °C don't count, and are never reported. The search skips no tenth of a degree, and no
+  whole percentage of outdoor air. A room picks the best of the airflows that it's offered, in steps
+  of 2% or 1 L/s. That the search offers it its whole duct, and then uses its pick, is only tested.
 - **Refusals.** A school is refused for a duct just when one can't carry its room's fresh air, and
-  that room is named. The search only refuses for another reason if it found no plan at any setting,
-  or only plans that overheat. The reason that it then gives is only tested.
+  that room is named. Otherwise the search only refuses if it found no plan that keeps every room to
+  60 °C. That doesn't prove that there is none, and the reason that it gives is only tested.
 - **A plan's figures are its own.** Its rooms, mix and coil are worked out from its own airflows and
   setting, each from the air that the part before it gives. The formulas for them are only tested.
 - **Periods.** Each period is the school with just that period's changes, so a room's allowance is
@@ -138,15 +138,17 @@ a plan and its tables holds for each period, at its own supply temperature.
   that shuts nothing keeps every room, in its place.
 - **A day's temperatures.** No tenth is skipped, none gives a better held day than the reported one,
   and no colder one gives as good a day. `--reset` gives each period its best, and never a worse day
-  than holding any of those tenths. A day is only refused if a period has no plan at any of them, in
-  which case the first is named, or if it's held and none suits every period.
+  than holding any of those tenths. The search refuses a day for just two reasons. Either a period
+  has no plan at any tenth, and the first such period is named, or the supply is held and no one
+  tenth has a plan for every period.
 - **A day's misses.** The list has one line for each room that misses its range in any period in
   which it's open, in the school's order, and none for any other.
 - **The output.** Apart from help, all that's printed is the report of the plan or day that was
   found. Once it's written, the exit code is 0 if every room is always comfortable, and 1 if not.
 
-The proofs about tables stop at which cell goes under which heading. Lining the cells up is only
-tested, by reading the rules back from the reports of generated schools.
+In the printed report, the proofs cover the table of rooms, each "RH %", each "wet" or "dry", and
+which rooms are listed. The rest is only tested: the lines that give the supply, every other figure
+and table, the faults and hours on a listed room's line, the "Shut:" line, and lining up the columns.
 
 Checked on every run, with a panic if one fails: that the coil reaches the supply temperature, that
 the loop closes, and that the air's temperature, moisture and saturation pressure are numbers in a
@@ -158,15 +160,15 @@ Only tested:
 - That the plans tried include a good one, and that a supply which is refused as too cold has no
   plan. Both are compared with brute force on schools of one or two rooms, with coils that are big
   enough and too small.
-- Reading the command line and the file, and the figures for water and electricity.
-- In a day: the line that gives the held temperature, the table of periods, the faults and hours on
-  a room's line, a refused period's reason, and that no temperature above the stated top is tried.
-- The line that names the shut rooms, and that a file which shuts none gets the same report as it
-  did before rooms could be shut.
+- How far outside its range a room is, which decides between plans that miss as many rooms.
+- Reading the command line and the file, and working out the water and electricity.
+- In a day: a refused period's reason, that no temperature above the stated top is tried, and that
+  a file which shuts no room gets the same report as it did before rooms could be shut.
 
-A better plan than the reported one can exist, even with fewer rooms missed:
-- Single litres are only tried around a room's best step, so a narrow band of better airflows
-  elsewhere can be missed.
+A better plan than the reported one can exist, even with fewer rooms missed. Listing the rooms in
+another order can change the answer, and [REVIEWS.md](REVIEWS.md) has examples.
+- A room's airflow is tried in steps of 2%, and to the litre only around the best step. So a narrow
+  band of better airflows elsewhere can be missed.
 - More air to one room can dry the supply for the others. That's only tried on the best plan, one
   damper at a time, for at most 2,000 moves. So a plan that needs it at another setting, or from
   two rooms at once, can be missed. It matters most with few rows and a warm `--supply`.
@@ -174,3 +176,5 @@ A better plan than the reported one can exist, even with fewer rooms missed:
   though some mix of the two might hold it. If only the most holds it, the plan can keep more air
   than suits a room.
 - When air is rationed, two ways of picking the rooms to make comfortable are compared, and not all.
+- When the coil is at its limit, its last few litres can go to the wrong room. A small room can then
+  be listed, or get the school refused for passing 60 °C, though a plan exists that avoids it.

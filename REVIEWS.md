@@ -72,3 +72,56 @@ README.md or NOTES.md allows each of these, but they could hurt a user.
 4. **Should shutting a room that needs air for itself give a warning?** An empty lab with
    `"extra_fresh_air_lps": 100` and `"heat_w": 3000` can be shut for 8 hours, with exit 0. If that air
    is for fumes, nothing says that it's lost.
+
+## 2027-01-08, of 7cc2c07
+No new bug. The code is the same, so the two above still stand. That review mostly used `--supply`
+on small schools, so this one looked at the full search, refusals, big schools and printed figures.
+
+### What was tried
+- 613 schools of 1 to 6 rooms with no options, with varied comfort ranges, chilled water and
+  reheaters. None was refused, and a separately written model and random search never found a plan
+  that missed fewer rooms. 105 of them, run as a day of one period, missed as many rooms as alone.
+- Schools of up to 9 rooms on small coils, with `--supply`. That search found no plan for any of
+  1,098 that were refused. In 3 of 1,003 others it missed one room fewer, by moving several dampers.
+- 5,687 schools with `--supply`, each also with ten times the rooms and the coil. See question 2.
+- 30,000 runs with odd fans, chillers, hours and weather, and supplies at or beside the water's or
+  the outdoor temperature. None panicked or showed a dew point above its air's temperature. Each
+  row's label fitted its surface and dew point, and the water, chiller, fan and daily figures agreed.
+- Smaller reheaters, or none. A reheater aims at the exact edge of the range, though a room is
+  judged to a tenth, so the example's Music gets 22 W where 20 would do. I didn't count that a bug.
+- Links, pipes, a folder, closed input and output, a byte-order mark, UTF-16, the program's own
+  report, and odd ways to write `--supply` and the allowance. None was rounded or misread.
+- 400 rooms in 48 periods took 25 s and 22 MB with `--supply 13`, and weren't run without it. With no
+  options, 30 rooms in 8 periods took 98 s, and 40 rooms took 7 s, or 73 s with the largest ducts.
+
+### For the owner to decide
+README.md allows both of these, but they could hurt a user.
+
+1. **Should a held day say when one short period has spoiled it?** Give examples/day.json a coil with
+   `"face_area_m2": 0.6, "water_lps": 1.5`. It holds 14.3 °C, suits every room and uses 94.85 kWh.
+   Then add these 12 minutes, in which the coil can't hold a cold supply:
+
+       {"name": "Assembly", "hours": 0.2, "outdoor": {"temperature_c": 33, "humidity_percent": 75},
+        "rooms": [{"name": "1A west", "pupils": 180}, {"name": "1B", "pupils": 120}]}
+
+   The day now holds 18.2 °C and uses 178.86 kWh, and its reheating goes from 3.81 to 64.70 kWh.
+   Two rooms miss for 3.2 hours each, and all four still miss in Assembly. With `--reset` it uses
+   97.86 kWh, and rooms miss only in Assembly. The report neither says that Assembly ruled out the
+   colder supplies, nor suggests `--reset`.
+2. **May a school have rooms listed just because it's bigger?** README.md says that a plan which
+   needs two dampers moved at once can be missed, and a school with several alike rooms can need
+   that. With `--supply 16`, this one is comfortable on 345, 795, 496 and 480 L/s:
+
+       {"outdoor": {"temperature_c": 35, "humidity_percent": 50}, "pupil": {"fresh_air_lps": 7.5},
+        "comfort": {"max_humidity_percent": 60},
+        "coil": {"rows": 6, "face_area_m2": 2, "water_lps": 4}, "rooms": [
+        {"name": "R0", "pupils": 40, "max_airflow_lps": 1200, "heat_w": 1000, "walls_w_per_k": 50,
+         "max_reheat_w": 0},
+        {"name": "R1", "pupils": 40, "max_airflow_lps": 800, "heat_w": 5000, "walls_w_per_k": 50},
+        {"name": "R2", "pupils": 36, "max_airflow_lps": 500, "heat_w": 3000, "leak_lps": 20},
+        {"name": "R3", "pupils": 36, "max_airflow_lps": 1200, "heat_w": 1000, "leak_lps": 20}]}
+
+   List its rooms four times under new names, with `"face_area_m2": 8, "water_lps": 16`. The same
+   airflows would suit all 16, but it exits with 1, and lists each R0 as too damp at 60.1%. With no
+   options it's comfortable. 14 of the 5,687 schools missed a greater share of their rooms when
+   they were ten times the size.

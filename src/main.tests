@@ -56,11 +56,27 @@ test "a school with no plan exits with 3" with scenarios {
   })
 }
 
+test "help is printed, and exits with 0" with scenarios {
+  with_tool(() => {
+    stdout = """
+      usage: dry-air [options] FILE
+      Finds the supply air that keeps a school's rooms comfortable with the least reheating.
+        FILE              the school, as JSON, or - for standard input
+        --supply CELSIUS  try only this temperature off the coil (0 to 60)
+        --reset           give each period its own temperature
+        -h, --help
+
+      """
+    expect run_command(each("--help", "-h", "school.json --help")) == CommandResult { stdout }
+  })
+}
+
 test "lost output exits with 4" with scenarios {
   with_tool(() => {
-    process = start_command("school.json --supply 13.5")
+    process = start_command(each("school.json --supply 13.5", "--help"))
     process.close_output()
     expect process.wait_for_exit(1m) == 4
+    expect process.stderr().starts_with("dry-air: output was lost: ")
   })
 }
 

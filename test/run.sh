@@ -46,3 +46,11 @@ END
 [ "$(awk '/^R / && $3 <= 100 && $5 >= $6 && $6 == 800 + 8 * ++pupils' out | wc -l)" = 48 ] \
   || fail "a period is missing, above saturation or short of fresh air"
 [ "$(grep -cE '^[0-9]+ +(wet|dry) ' out)" = $((48 * 6)) ] || fail "a coil row has no label"
+
+# Help that can't be written is reported, as a report is.
+for arguments in "--help" "-h" "- --supply 13"; do
+  code=0
+  school 3 | "$PROGRAM" $arguments > /dev/full 2> out || code=$?
+  [ "$code" = 4 ] || fail "$arguments to a full disk: expected exit code 4, but got $code"
+  grep -q "output was lost" out || fail "$arguments to a full disk should say what was lost"
+done

@@ -56,10 +56,14 @@ fn main() -> u8 {
   claim every answer_moment(_, _) returned code { result == code }
   claim every answer_day(_, _) returned code { result == code }
 
-  // Without a report, the exit code says why.
+  // The library prints nothing either, since it couldn't say that its output was lost.
+  claim before cli.read<Options>(_, _, _, _, prints_help) { not prints_help }
+  claim before cli.report(problem) { problem.reason is not :help }
+
+  // Unless the output was written, the exit code says why not.
   claim if Day.new failed _ { result == 2 }
   claim if io.write_stdout failed _ { result == 4 }
-  claim result >= 2 or io.write_stdout returned _ or cli.read<Options> failed _
+  claim result >= 2 or io.write_stdout returned _
 
   options = cli.read<Options>("dry-air") catch e { return cli.report(e) }
   site = school.read(io.reader_or_stdin(options.file.path()).read_all()) catch e {

@@ -145,6 +145,7 @@ a plan and its tables holds for each period, at its own supply temperature.
   which it's open, in the school's order, and none for any other.
 - **The output.** Apart from help, all that's printed is the report of the plan or day that was
   found. Once it's written, the exit code is 0 if every room is always comfortable, and 1 if not.
+  If a report or the help can't be written, it's 4.
 
 In the printed report, the proofs cover the table of rooms, each "RH %", each "wet" or "dry", and
 which rooms are listed. The rest is only tested: the lines that give the supply, every other figure

@@ -20,7 +20,7 @@ data Options {
 Options is cli.Cli { file as "FILE", supply as "--supply CELSIUS" }
 
 table Exit     | code: u8 {
-  comfortable  | 0
+  success      | 0
   rooms_missed | 1
   bad_input    | 2
   no_plan      | 3
@@ -50,9 +50,10 @@ fn main() -> u8 {
     any school.read(_) returned site { site == divided and site.periods == entries }
   }
 
+  claim before write_help(_) { cli.read<Options> failed _ }
   claim io.write_stdout.calls.size <= 1
   claim never uses Stdout except [io.write_stdout, cli.read, cli.report]
-  claim never uses Stdout except [answer_moment, answer_day, cli.read, cli.report]
+  claim never uses Stdout except [answer_moment, answer_day, write_help, cli.read, cli.report]
   claim every answer_moment(_, _) returned code { result == code }
   claim every answer_day(_, _) returned code { result == code }
 
@@ -65,7 +66,10 @@ fn main() -> u8 {
   claim if io.write_stdout failed _ { result == 4 }
   claim result >= 2 or io.write_stdout returned _
 
-  options = cli.read<Options>("dry-air") catch e { return cli.report(e) }
+  options = cli.read<Options>("dry-air", prints_help: false) catch e {
+    return if e.reason is :help { write_help(e.help) } else { cli.report(e) }
+  }
+
   site = school.read(io.reader_or_stdin(options.file.path()).read_all()) catch e {
     return stop(:bad_input, "{e}")
   }
@@ -104,7 +108,7 @@ fn answer_moment(site: School, supply: Celsius?) -> u8 {
 
   grid = if supply is some(supply_c) { Grid.at_supply(supply_c) } else { Grid.full(site) }
   plan = search.best_plan(site, grid) catch refusal { return stop(:no_plan, explain(refusal)) }
-  write(Report.of(plan))
+  write_report(Report.of(plan))
 }
 
 fn answer_day(school_day: Day, control: Control) -> u8 {
@@ -127,13 +131,21 @@ fn answer_day(school_day: Day, control: Control) -> u8 {
     return stop(:no_plan, explain_day(refusal))
   }
 
-  write(Report.of_day(found))
+  write_report(Report.of_day(found))
 }
 
-fn write(findings: Report) -> u8 {
-  io.write_stdout(findings.text) catch e { return stop(:output_lost, "output was lost: {e}") }
+fn write_report(findings: Report) -> u8 {
+  write(findings.text, if findings.is_comfortable { :success } else { :rooms_missed })
+}
 
-  if findings.is_comfortable { Exit.comfortable.code } else { Exit.rooms_missed.code }
+fn write_help(lines: [LogLine]) -> u8 {
+  write(lines.map(line => "{line.unquoted()}\n").join(""), :success)
+}
+
+fn write(text: Str, exit: Exit) -> u8 {
+  io.write_stdout(text) catch e { return stop(:output_lost, "output was lost: {e}") }
+
+  exit.code
 }
 
 fn explain_day(refusal: schedule.Refusal) -> Text {

@@ -190,3 +190,12 @@ test "shutting a room with pupils in it exits with 2, and says what to change" w
     )
   })
 }
+
+test "a period finds its room despite invisible characters in the name" with scenarios {
+  with_tool(() => {
+    choir = with_band.replace(`"2A", "pupils": 0, "shut": true`, `"Music", "pupils": 40`)
+    pasted = choir.replace(`"Music", "pupils": 40`, `"\ufeff Mu\u00adsic", "pupils": 40`)
+    run = run_command("- --supply 13", input: choir)
+    expect run.exit_code == 0 and run_command("- --supply 13", input: pasted) == run
+  })
+}

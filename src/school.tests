@@ -102,3 +102,10 @@ test "shut is true or false, and only a period's rooms take it" {
     .starts_with(`"periods[0].rooms[0].shut": `)
   expect refusal("30", `30, "shut": ` + each("true", "false")).contains("isn't allowed here")
 }
+
+test "a zero-width space doesn't make a name different, or stop it from being blank" {
+  expect refusal("}]", `}, {"name": "1A\u200b", "pupils": 1, "max_airflow_lps": 90}]`)
+    == "two rooms are named 1A\u{200b}"
+  expect refusal("1A", each(`\u200b`, `\u200b \u2060`))
+    == `"rooms[0].name": must be printable, and not blank`
+}

@@ -72,3 +72,11 @@ test "a room can only be shut if that period leaves no pupil in it" {
   expect Day(site, club(RoomChange { name: "1A", pupils: 0, shut: true })) succeeds
   expect Day(site, club(RoomChange { name: "Store", shut: true })) succeeds
 }
+
+test "a period changes or shuts its room, whichever of the names has an invisible character" {
+  (in_school, in_period) = each(("1\u{ad}B", "1b"), ("1B", "\u{feff} 1B\u{200b}"))
+  site = school_of([classroom("1A", 0), classroom(in_school, 0)])
+  changed = Day(site, club(RoomChange { name: in_period, pupils: 7 })).periods[0]
+  expect changed.site.rooms[1] == Room { ..site.rooms[1], pupils: 7 }
+  expect Day(site, club(shut(in_period))).periods[0].open_rooms == [0]
+}

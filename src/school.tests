@@ -109,3 +109,46 @@ test "a zero-width space doesn't make a name different, or stop it from being bl
   expect refusal("1A", each(`\u200b`, `\u200b \u2060`))
     == `"rooms[0].name": must be printable, and not blank`
 }
+
+// Some from each of Unicode's ranges of default-ignorable characters, apart from the marks of
+// direction, which no name may have.
+const invisibles = "\u{ad}\u{34f}\u{115f}\u{1160}\u{17b4}\u{180b}\u{180e}\u{200b}\u{200c}\u{200d}"
+  + "\u{2060}\u{2064}\u{3164}\u{fe00}\u{fe0f}\u{feff}\u{ffa0}\u{fff0}\u{1bca0}\u{1d173}\u{e0001}"
+  + "\u{e0100}\u{e0fff}"
+
+// The accent is a character of its own, so that one can come between it and its letter.
+const cafe: List<Text> = ["", " ", "C", "af", "e", "\u{301}", " ", "1", " "]
+
+test "invisible characters never change whether names match or are blank" (picks: [u8; 9]) {
+  chars = invisibles.char_list()
+  marks = picks.map(pick => "{chars[Int(pick) % chars.size]}")
+  for at in 0..cafe.size {
+    marked = cafe[..at + 1].join("") + marks[at] + cafe[at + 1..].join("")
+    named = smallest.replace("1A", marked)
+    expect read(named).rooms[0].name == marked
+
+    room = `{"name": "café 1", "pupils": 1, "max_airflow_lps": 90}`
+    expect read(named.replace("}]", "}, {room}]")) fails NameError.repeated_room("café 1")
+
+    periods = `{"name": "café 1", "hours": 1}, {"hours": 1, "name": "` + marked + `"}`
+    expect periods_refusal(periods) == "two periods are named {marked}"
+
+    change = `}], "periods": [{"name": "Rain", "hours": 1, "rooms": [{"name": "café 1"}]}]`
+    expect read(named.replace("}]", change)) succeeds
+
+    twice = change.replace(`1"}`, `1"}, {"name": "` + marked + `"}`)
+    expect read(named.replace("}]", twice)) fails NameError.repeated_change("Rain", marked)
+  }
+
+  blank = marks.join(" ")
+  expect refusal("1A", blank) == `"rooms[0].name": must be printable, and not blank`
+  expect periods_refusal(`{"hours": 1, "name": "` + blank + `"}`)
+    == `"periods[0].name": must be printable, and not blank`
+}
+
+test "other look-alikes are different names" {
+  // These have a Cyrillic A, a full-width A and a no-break space.
+  other = each("1\u{410}", "1\u{ff21}", "1\u{a0}A")
+  expect refusal("}]", `}, {"pupils": 1, "max_airflow_lps": 90, "name": "` + other + `"}]`)
+    == "accepted"
+}

@@ -55,10 +55,12 @@ In a day, rules 1, 2, 3 and 5 hold in every period.
   water.
 - A plan that leaves a room above 60 °C, where the saturation formula isn't trusted, loses to any
   plan that doesn't. If every plan that was tried does, the school is refused.
-- Room names have to differ by more than case or surrounding spaces. An unknown field is refused.
+- A name with a mark that changes the direction of text is refused as unprintable, though Unicode
+  counts those marks as default-ignorable.
+- An unknown field is refused.
 - A day's rooms missed are counted in room-hours, so two rooms for an hour beat one for three.
 - Each period's electricity is compared to the nearest milliwatt, as a single moment's is.
-- Period names have to differ from each other as room names do. A period may share a room's name.
+- A period may share a room's name.
 - A period's `rooms` may be empty, and an entry may have just a name.
 - The school's own outdoors only widens the temperatures tried if some period uses it.
 - The reason given for a period with no plan is the one that it gets as a school of its own, with

@@ -62,13 +62,16 @@ It's JSON, like [examples/school.json](examples/school.json). A field with no de
 | | `outdoor` | the school's | Both of its fields |
 | | `rooms` | no changes | Each has a room's `name`, and any of `pupils`, `heat_w`, `leak_lps` and `shut` |
 
+No two rooms may have the same name, nor two periods, and none may be blank. Names are compared
+without their case, surrounding spaces or Unicode's default-ignorable characters, such as a
+zero-width space, but are printed as given. Other look-alikes are different names.
+
 The model is a steady state at sea level, with well-mixed rooms. The coil's conductances are typical
 ones, and haven't been compared with a real coil, so set `fin_w_per_k_m2` to match your data sheet.
 
 ## A whole day
 A school with `periods`, like [examples/day.json](examples/day.json), is planned as a day. What a
-period leaves out comes from the school, and never from an earlier period. Rooms' names are matched
-ignoring case and surrounding spaces.
+period leaves out comes from the school, and never from an earlier period.
 
 One supply temperature is held all day, and each period gets the plan that `--supply` would give it
 alone. Every tenth is tried, from the chilled water's to the warmest period's outdoors, or the top

@@ -1,6 +1,5 @@
 // A school day, in which each period is a school of its own.
-import unicode
-import ./school { PeriodEntries, PeriodEntry, PeriodHours, Room, RoomChange, School }
+import ./school { PeriodEntries, PeriodEntry, PeriodHours, Room, RoomChange, School, name_key }
 import ./search { Grid }
 import ./units { Celsius }
 
@@ -120,15 +119,15 @@ fn Period.new(site: School, entry: PeriodEntry) -> Period {
 fn is_shut(room: Room, changes: [RoomChange]) -> Bool {
   claim result == shuts(changes, room)
 
-  key = unicode.name_key(room.name)
-  changes.any(change => change.shut and unicode.name_key(change.name) == key)
+  key = name_key(room.name)
+  changes.any(change => change.shut and name_key(change.name) == key)
 }
 
 fn changed_room(room: Room, changes: [RoomChange]) -> Room {
   claim is_changed_by(changes, room, result)
 
-  key = unicode.name_key(room.name)
-  change = changes.first_where(change => unicode.name_key(change.name) == key) else return room
+  key = name_key(room.name)
+  change = changes.first_where(change => name_key(change.name) == key) else return room
   Room {
     ..room,
     pupils: change.pupils else room.pupils,
@@ -155,7 +154,7 @@ spec fn shuts(changes: [RoomChange], room: Room) -> Bool {
 }
 
 spec fn names(change: RoomChange, room: Room) -> Bool {
-  unicode.name_key(change.name) == unicode.name_key(room.name)
+  name_key(change.name) == name_key(room.name)
 }
 
 // Every tenth from the chilled water's temperature to one at which no period needs cooling.

@@ -63,7 +63,18 @@ pub type Name = Text where is_name(it), "must be printable, and not blank"
 pub type Rooms = List<Room> where not it.is_empty(), "must have at least one room"
 
 fn is_name(name: Str) -> Bool {
-  not unicode.trim(name).is_empty() and not name.chars.any(c => c.is_unsafe_to_print())
+  not name_key(name).is_empty() and not name.chars.any(c => c.is_unsafe_to_print())
+}
+
+// Names are the same if their keys are. Invisible characters go first, since one can hide a space
+// from trimming, or part a letter from its accent.
+pub fn name_key(name: Str) -> Text {
+  var visible = ""
+  for c in name.chars {
+    if not unicode.is_default_ignorable(c) { visible.push_char(c) }
+  }
+
+  unicode.name_key(visible)
 }
 
 // A part of the day. What it leaves out comes from the school.
@@ -109,7 +120,7 @@ pub fn read(source: [u8]) -> School {
   school = json.decode_strict<School>(source)
   var names = Set<Text>()
   for room in school.rooms {
-    if not names.add(unicode.name_key(room.name)) { fail NameError.repeated_room(room.name) }
+    if not names.add(name_key(room.name)) { fail NameError.repeated_room(room.name) }
   }
 
   if school.periods is some(periods) { check_names(periods, names) }
@@ -119,11 +130,11 @@ pub fn read(source: [u8]) -> School {
 fn check_names(periods: [PeriodEntry], room_keys: Set<Text>) {
   var names = Set<Text>()
   for period in periods {
-    if not names.add(unicode.name_key(period.name)) { fail NameError.repeated_period(period.name) }
+    if not names.add(name_key(period.name)) { fail NameError.repeated_period(period.name) }
 
     var changed = Set<Text>()
     for change in period.rooms {
-      key = unicode.name_key(change.name)
+      key = name_key(change.name)
       if not room_keys.has(key) { fail NameError.unknown_room(period.name, change.name) }
       if not changed.add(key) { fail NameError.repeated_change(period.name, change.name) }
     }

@@ -22,3 +22,5 @@ check band_reset.txt 0 band.json --reset
 check science_club_at_13.5.txt 1 science_club.json --supply 13.5
 check kiln_store_at_13.txt 0 kiln_store.json --supply 13
 check left_open_at_13.txt 0 left_open.json --supply 13
+check assembly.txt 1 assembly.json
+check small_assembly.txt 1 small_assembly.json

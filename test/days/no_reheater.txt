@@ -1,4 +1,5 @@
 Hold the supply at 12.6 °C off the coil all day.
+With --reset: 0.0 room-hours missed rather than 1.5, and 27.05 kWh rather than 29.06.
 
 Period     Hours  Supply °C  Outdoor air %  Air L/s  Drains L/h  Reheat W  Total kW
 Rain         5.0       12.6            100      330       15.04         0      3.49

@@ -199,3 +199,85 @@ test "a period finds its room despite invisible characters in the name" with sce
     expect run.exit_code == 0 and run_command("- --supply 13", input: pasted) == run
   })
 }
+
+// Reads a day's room-hours missed, in tenths, and its kWh, in hundredths, from its report.
+fn printed_totals(text: Str) -> (Int, Int) {
+  var tenths = 0, hundredths = 0
+  for line in text.lines() {
+    words = line.words().list()
+    if line.ends_with(" hours)") { tenths += digits(words[words.size - 2]) }
+    if line.starts_with("Total ") { hundredths += digits(words[1]) }
+  }
+
+  (tenths, hundredths)
+}
+
+fn digits(figure: Str) -> Int {
+  figure.trim_prefix("(").replace(".", "").to_int() else panic("a figure is printed there")
+}
+
+// Warm water and tight ducts leave few settings to try, which keeps this quick.
+const with_crowd = `
+  {
+    "outdoor": {"temperature_c": 27, "humidity_percent": 75},
+    "pupil": {"fresh_air_lps": 8},
+    "coil": {"rows": 6, "face_area_m2": 0.3, "water_lps": 0.8, "water_c": 9},
+    "rooms": [
+      {"name": "1A", "pupils": 30, "max_airflow_lps": 250},
+      {"name": "Hall", "pupils": 0, "max_airflow_lps": 210, "extra_fresh_air_lps": 200,
+       "max_reheat_w": REHEAT}
+    ],
+    "periods": [
+      {"name": "Lessons", "hours": 6, "rooms": [{"name": "Hall", "heat_w": 1500}]},
+      {"name": "Sun", "hours": HOURS, "rooms": [{"name": "1A", "heat_w": HEAT}]}
+    ]
+  }
+  `
+
+// Returns whether --reset misses fewer room-hours, and whether it saves over a tenth.
+fn expect_reset_line_agrees(reheat_w: Int, hours: Str, heat_w: Int) -> (Bool, Bool) {
+  input =
+    with_crowd.replace("REHEAT", "{reheat_w}").replace("HOURS", hours).replace("HEAT", "{heat_w}")
+  held = run_command("-", input: input)
+  reset = run_command("- --reset", input: input)
+  (held_missed, held_kwh) = printed_totals(held.stdout)
+  (reset_missed, reset_kwh) = printed_totals(reset.stdout)
+  reasons = (reset_missed < held_missed, 10 * reset_kwh < 9 * held_kwh)
+  line = "With --reset: {units.Tenths.units(reset_missed)} room-hours missed rather than "
+    + "{units.Tenths.units(held_missed)}, and {units.Hundredths.units(reset_kwh)} kWh rather than "
+    + "{units.Hundredths.units(held_kwh)}.\n"
+
+  // But for that line, the answer is the one that holding the same temperature gives.
+  supply_c = held.stdout.words().list()[4]
+  plain = run_command("- --supply {supply_c}", input: input)
+  expect not plain.stdout.contains("--reset") and not reset.stdout.contains("--reset")
+  due = if reasons.0 or reasons.1 { line } else { "" }
+  expect held
+    == CommandResult { ..plain, stdout: plain.stdout.replace(" all day.\n", " all day.\n{due}") }
+
+  reasons
+}
+
+// Each run takes seconds, so these are coarse.
+type Kilowatts = Int where 0 <= it <= 3
+
+test "the line about --reset is there just when it's due, and agrees with both reports" (
+  has_reheater: Bool,
+  is_brief: Bool,
+  sun: Kilowatts,
+) with scenarios {
+  set_time_limit(120s)
+  with_tool(() => {
+    hours = if is_brief { "0.2" } else { "3.5" }
+    _ = expect_reset_line_agrees(if has_reheater { 5000 } else { 0 }, hours, 1000 * sun)
+  })
+}
+
+test "either reason brings the line about --reset, and a lesser saving does not" with scenarios {
+  set_time_limit(120s)
+  with_tool(() => {
+    expect expect_reset_line_agrees(0, "3.5", 1500) == (true, false)
+    expect expect_reset_line_agrees(5000, "0.2", 1000) == (false, true)
+    expect expect_reset_line_agrees(5000, "3.5", 1000) == (false, false)
+  })
+}

@@ -26,7 +26,7 @@ In a day, rules 1, 2, 3 and 5 hold in every period.
 9. No temperature that's tried gives a better held day than the reported one.
 10. `--reset` never gives a worse day than holding any of those temperatures.
 11. A shut room adds nothing to its period's air, water or electricity.
-12. A file that shuts no room is answered as it was before rooms could be shut.
+12. The line about `--reset` appears just when it's due, and its figures agree with the two reports.
 
 ## Other rules
 - The plan with the fewest rooms missed wins, then the one nearest to the range, then the one with

@@ -89,6 +89,12 @@ give, and `--reset` instead gives each period its own best.
     Choir           1.0       13.1             96     1258       62.93         0     15.72
     After school    2.0       13.1             91      133        6.49        95      1.73
 
+One short period can spoil a held day, by ruling out the temperatures that suit the rest. So with
+neither option, a line comes directly under the first if `--reset` would miss fewer room-hours, or
+use under nine tenths of the electricity, going by the totals as they're printed:
+
+    With --reset: 0.0 room-hours missed rather than 1.5, and 27.05 kWh rather than 29.06.
+
 The report goes on to one list of misses, the day's water and electricity, and each period's rooms,
 air and coil rows. If the day has no plan, the message names the first period that has none, or
 suggests `--reset` if each has one but no temperature suits them all.
@@ -146,6 +152,9 @@ a plan and its tables holds for each period, at its own supply temperature.
   tenth has a plan for every period.
 - **A day's misses.** The list has one line for each room that misses its range in any period in
   which it's open, in the school's order, and none for any other.
+- **The line about `--reset`.** It compares the held day with just the plans that `--reset` gives,
+  and only if neither option was given. It's there just when those totals call for it. Adding up
+  the totals, and that they match the two reports, is only tested.
 - **The output.** Apart from help, all that's printed is the report of the plan or day that was
   found. Once it's written, the exit code is 0 if every room is always comfortable, and 1 if not.
   If a report or the help can't be written, it's 4.
@@ -166,8 +175,7 @@ Only tested:
   enough and too small.
 - How far outside its range a room is, which decides between plans that miss as many rooms.
 - Reading the command line and the file, and working out the water and electricity.
-- In a day: a refused period's reason, that no temperature above the stated top is tried, and that
-  a file which shuts no room gets the same report as it did before rooms could be shut.
+- In a day: a refused period's reason, and that no temperature above the stated top is tried.
 
 A better plan than the reported one can exist, even with fewer rooms missed. Listing the rooms in
 another order can change the answer, and [REVIEWS.md](REVIEWS.md) has examples.

@@ -6,7 +6,7 @@ pub fn Report.of_day(found: Schedule) -> Report {
 
   // The text has each section once and nothing else, so the claims on them are about what's read.
   claim result.text
-    == "{control_line(found)}\n"
+    == "{control_line(found)}{reset_line(found)}\n"
       + "{period_table(found).text()}\n"
       + "{day_comfort_list(found)}\n"
       + "{day_water_table(found)}\n"
@@ -14,7 +14,7 @@ pub fn Report.of_day(found: Schedule) -> Report {
       + period_sections(found)
 
   sections: List<Text> = [
-    control_line(found),
+    control_line(found) + reset_line(found),
     period_table(found).text(),
     day_comfort_list(found),
     day_water_table(found),
@@ -30,6 +30,44 @@ pub spec fn suits_every_period(found: Schedule) -> Bool {
 fn control_line(found: Schedule) -> Text {
   held_c = found.held_c else return "Reset the supply for each period.\n"
   "Hold the supply at {held_c} °C off the coil all day.\n"
+}
+
+// Returns the line that says what --reset would gain, or nothing if that isn't enough to mention.
+fn reset_line(found: Schedule) -> Text {
+  claim if found.if_reset is some(plans) {
+    result
+      == comparison(Totals.of(found.day.periods, plans), Totals.of(found.day.periods, found.plans))
+  } else {
+    result == ""
+  }
+
+  plans = found.if_reset else return ""
+  comparison(Totals.of(found.day.periods, plans), Totals.of(found.day.periods, found.plans))
+}
+
+// A day's totals, as its report prints them.
+data Totals { room_hours_missed: Tenths, kwh: Hundredths }
+
+fn Totals.of(periods: [Period], plans: [Plan]) -> Totals {
+  var room_hours_missed = Tenths(0)
+  for at, period in periods {
+    room_hours_missed += Tenths(period.hours) * Rank.of(plans[at]).rooms_missed
+  }
+
+  Totals { room_hours_missed, kwh: day_total(periods, plans, plan => total_kw(plan)) }
+}
+
+fn comparison(reset: Totals, held: Totals) -> Text {
+  claim result.is_empty()
+    == (reset.room_hours_missed >= held.room_hours_missed
+      and 10 * reset.kwh.units >= 9 * held.kwh.units)
+
+  misses_less = reset.room_hours_missed < held.room_hours_missed
+  saves_much = reset.kwh * 10 < held.kwh * 9
+  if not (misses_less or saves_much) { return "" }
+
+  "With --reset: {reset.room_hours_missed} room-hours missed rather than "
+    + "{held.room_hours_missed}, and {reset.kwh} kWh rather than {held.kwh}.\n"
 }
 
 fn period_table(found: Schedule) -> Table {
@@ -48,7 +86,7 @@ fn period_table(found: Schedule) -> Table {
         "{plan.airflow()}",
         amount(litres_per_hour(plan.coil_water())),
         plan.reheat_w().to_fixed(0),
-        amount(plan.electricity_w() / 1000.0),
+        amount(total_kw(plan)),
       ]
     }),
   }
@@ -190,16 +228,22 @@ fn day_energy_table(found: Schedule) -> Text {
       total_cells(found, "Chiller", plan => plan.chiller_w() / 1000.0),
       total_cells(found, "Fan", plan => plan.fan_w() / 1000.0),
       total_cells(found, "Reheat", plan => plan.reheat_w() / 1000.0),
-      total_cells(found, "Total", plan => plan.electricity_w() / 1000.0),
+      total_cells(found, "Total", plan => total_kw(plan)),
     ],
   }.text() + "A day is {found.day.periods.sum(period => Tenths(period.hours))} hours.\n"
 }
 
 fn total_cells(found: Schedule, name: Str, per_hour: fn(Plan) -> F64) -> List<Text> {
-  var total = 0.0
-  for at, period in found.day.periods { total += per_hour(found.plans[at]) * F64(period.hours) }
-  [name, amount(total)]
+  [name, "{day_total(found.day.periods, found.plans, per_hour)}"]
 }
+
+fn day_total(periods: [Period], plans: [Plan], per_hour: fn(Plan) -> F64) -> Hundredths {
+  var total = 0.0
+  for at, period in periods { total += per_hour(plans[at]) * F64(period.hours) }
+  Hundredths.units(units.to_whole(100.0 * total))
+}
+
+fn total_kw(plan: Plan) -> F64 { plan.electricity_w() / 1000.0 }
 
 fn period_sections(found: Schedule) -> Text {
   claim result.bytes == range_list(0, found.plans.size).flat_map(at => {

@@ -10,7 +10,8 @@ import ./day { Period }
 import ./fresh_air
 import ./schedule { Schedule }
 import ./school { School }
-import ./units { Airflow, Tenths, to_tenths }
+import ./search { Rank }
+import ./units { Airflow, Hundredths, Tenths, to_tenths }
 
 pub data RoomLine {
   name: Text,

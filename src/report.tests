@@ -190,6 +190,18 @@ test "the printed text keeps the rules for any school" (drawn: School) {
   }
 }
 
+test "--reset has to save more than a tenth, or miss less, to be mentioned" {
+  held = Totals { room_hours_missed: 1.5, kwh: 30 }
+  expect comparison(Totals { room_hours_missed: 1.5, kwh: 27 }, held) == ""
+  expect comparison(Totals { room_hours_missed: 1.5, kwh: 26.99 }, held)
+    == "With --reset: 1.5 room-hours missed rather than 1.5, and 26.99 kWh rather than 30.00.\n"
+  expect comparison(Totals { room_hours_missed: 1.4, kwh: 30 }, held)
+    == "With --reset: 1.4 room-hours missed rather than 1.5, and 30.00 kWh rather than 30.00.\n"
+
+  idle = Totals { room_hours_missed: 0, kwh: 0 }
+  expect comparison(idle, idle) == ""
+}
+
 fn day_report_of(site: School, supply_c: units.Celsius, periods: school.PeriodEntries) -> Report {
   Report.of_day(schedule.best_schedule(Day(site, periods), :hold(supply_c)))
 }

@@ -18,15 +18,18 @@ fn Control.supplies(self, school_day: Day) -> List<Celsius> {
   }
 }
 
-// A plan for each of a day's periods. `held_c` is none if the supply is reset.
+// A plan for each of a day's periods. `held_c` is none if the supply is reset. If the search chose
+// the temperature to hold, `if_reset` has the plans that resetting would give instead.
 pub type Schedule {
   pub readonly day: read Day,
   pub readonly held_c: Celsius?,
   pub readonly plans: List<Plan>,
+  pub readonly if_reset: List<Plan>?,
 }
   claim @plans.size == @day.periods.size
   claim every at, plan in @plans { plan.site == @day.periods[at].site }
   claim every plan in @plans { @held_c is none or @held_c == plan.setting.supply_c }
+  claim if @if_reset is some(others) { @held_c is not none and others.size == @day.periods.size }
 
 pub type Refusal = no_plan(period: Text, reason: search.Refusal) | no_common_supply
 
@@ -54,6 +57,16 @@ pub fn best_schedule(school_day: Day, control: Control) -> Schedule {
     }
   }
 
+  // A day that's held at its best comes with just the plans that --reset gives, and no other does.
+  claim if succeeds { (result.if_reset is not none) == (control is :hold_best) }
+  claim if succeeds and control is :reset {
+    identical(result.plans, reset_plans(school_day, tried, survey(school_day, tried)))
+  }
+
+  claim if succeeds and result.if_reset is some(others) {
+    identical(others, reset_plans(school_day, tried, survey(school_day, tried)))
+  }
+
   claim (fails :no_plan(_, _)) == (first_without_plan(school_day, tried) is not none)
   claim if fails :no_plan(name, _) {
     first_without_plan(school_day, tried) is some(at) and name == school_day.periods[at].name
@@ -71,13 +84,21 @@ pub fn best_schedule(school_day: Day, control: Control) -> Schedule {
 
   trials = survey(school_day, supplies)
   if control is :reset {
-    chosen = choosing.best_for_each(trials).map(best => supplies[best])
-    return Schedule { day: school_day, held_c: none, plans: plans_at(school_day, chosen) }
+    plans = reset_plans(school_day, supplies, trials)
+    return Schedule { day: school_day, held_c: none, plans, if_reset: none }
   }
 
   best = choosing.best_held(trials, supplies.size) else fail Refusal.no_common_supply
   plans = plans_at(school_day, List.filled(trials.size, supplies[best]))
-  Schedule { day: school_day, held_c: supplies[best], plans }
+  if_reset = if control is :hold_best { reset_plans(school_day, supplies, trials) } else { none }
+  Schedule { day: school_day, held_c: supplies[best], plans, if_reset }
+}
+
+fn reset_plans(school_day: Day, supplies: [Celsius], trials: [Trials]) -> List<Plan> {
+  from school_day
+  proved require trials.size == school_day.periods.size
+
+  plans_at(school_day, choosing.best_for_each(trials).map(best => supplies[best]))
 }
 
 // This stops at each period's first plan, so a duct that's too small is named without a long wait.

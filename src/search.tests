@@ -347,3 +347,39 @@ test "if the coil can only suit one more room, it isn't one that then burns the 
   plan = best_plan(site, Grid { supplies: [18.8], shares: [100] })
   expect Rank.of(plan).rooms_missed == 99 and plan.state.rooms.all(room => room.reheat_w < 500.0)
 }
+
+// Returns a school of alike classrooms, with the office at this place among them.
+fn with_office(classrooms: Size, heat_w: units.Watts, take office: Room, place: Size) -> School {
+  var rooms = List.filled_by(classrooms, at => {
+    Room { name: "C{at}", pupils: 36, max_airflow_lps: 900, heat_w }
+  })
+
+  rooms.insert(place, office)
+  School { ..school_of(rooms), pupil: school.Pupil { fresh_air_lps: 5 } }
+}
+
+test "the coil's last 10 L/s keep an office under 60 °C" {
+  office = Room { name: "Office", pupils: 1, max_airflow_lps: 100, heat_w: 300 }
+  place = Size(each(0, 7, 20))
+  site = School {
+    ..with_office(20, 3000, office, place),
+    coil: Coil { rows: 6, face_area_m2: 2.05, water_lps: 4.1 },
+  }
+
+  plan = best_plan(site, Grid.at_supply(14))
+  expect plan.setting.share == 100 and plan.airflows[place] == 10 and plan.airflow() == 3610
+  expect Reading.of(plan.state.rooms[place].air).temperature == 44.2
+}
+
+test "the coil's last 2 L/s make an office comfortable, and don't go to a room that misses anyway" {
+  office = Room { name: "Office", pupils: 0, max_airflow_lps: 100, heat_w: 200 }
+  place = Size(each(0, 7, 12))
+  site = School {
+    ..with_office(12, 4000, office, place),
+    coil: Coil { rows: 6, face_area_m2: 1.42, water_lps: 2.81 },
+  }
+
+  plan = best_plan(site, Grid.at_supply(13))
+  expect plan.setting.share == 100 and plan.airflows[place] == 14 and plan.airflow() == 2174
+  expect Rank.of(plan).rooms_missed == 12
+}

@@ -383,3 +383,71 @@ test "the coil's last 2 L/s make an office comfortable, and don't go to a room t
   expect plan.setting.share == 100 and plan.airflows[place] == 14 and plan.airflow() == 2174
   expect Rank.of(plan).rooms_missed == 12
 }
+
+// Returns the site with the weakest fins on which these airflows still work, and that plan's rank.
+fn at_its_limit(take site: School, setting: Setting, airflows: [Airflow]) -> (School, Rank) {
+  var too_weak = 100, enough = 5000
+  while enough - too_weak > 1 {
+    fins = (too_weak + enough) / 2
+    site.coil.fin_w_per_k_m2 = fins
+    _ = circuit.balance(site, setting, airflows) catch _ {
+      too_weak = fins
+      continue
+    }
+
+    enough = fins
+  }
+
+  site.coil.fin_w_per_k_m2 = enough
+  rank = Rank.of(circuit.balance(site, setting, airflows))
+  (site, rank)
+}
+
+// Tries each litre in turn, for the least air that brings a room down to this temperature.
+fn least_to_cool(site: School, setting: Setting, room: Room, top_c: F64) -> Airflow {
+  supply = circuit.after_fan(site, setting.supply_c, 0.009)
+  least = fresh_air.least_airflow(site.pupil, room, setting.share) else panic("the ducts are big")
+  for airflow in least..=room.max_airflow_lps {
+    if Zone(site, room).condition(supply, airflow).air.temperature <= top_c { return airflow }
+  }
+
+  panic("the ducts are big")
+}
+
+type Classrooms = Int where 0 <= it <= 12
+type KilnHeat = Int where 0 <= it <= 20_000
+type OfficeHeat = Int where 50 <= it <= 4000
+type SomeReturn = Int where 0 <= it <= 40
+
+// With return air and walls, a litre costs the coil more in some rooms than in others.
+test "a coil that can only just keep rooms to 60 °C, and suit some, does so" (
+  classrooms: Classrooms,
+  kiln_w: KilnHeat,
+  offices_w: [OfficeHeat; 2],
+  are_suited: [Bool; 2],
+  has_walls: Bool,
+  return_percent: SomeReturn,
+) {
+  set_time_limit(120s)
+  kiln = Room { name: "Kiln", pupils: 0, max_airflow_lps: 2000, heat_w: kiln_w }
+  var site = with_office(classrooms, 6000, kiln, classrooms)
+  site.coil = Coil { rows: 8, face_area_m2: 3, water_lps: 12 }
+  for edit room in site.rooms[..classrooms] {
+    room.walls_w_per_k = if has_walls { 300 } else { 0 }
+  }
+
+  for at, heat_w in offices_w {
+    site.rooms.push(Room { ..kiln, name: "Office {at}", heat_w })
+  }
+
+  // A reading of 26.05 °C rounds up, and out of the range.
+  setting = Setting { supply_c: 13, share: 100 - return_percent }
+  airflows = List.filled_by(site.rooms.size, at => {
+    is_suited = at > classrooms and are_suited[at - classrooms - 1]
+    least_to_cool(site, setting, site.rooms[at], if is_suited { 26.0499 } else { 60.0 })
+  })
+
+  (limited, known) = at_its_limit(site, setting, airflows)
+  plan = best_plan(limited, Grid { supplies: [13], shares: [setting.share] })
+  expect Rank.of(plan).rooms_missed <= known.rooms_missed
+}

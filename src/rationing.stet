@@ -1,6 +1,6 @@
 // Shares out the air that the coil can cool, when the rooms want more than that.
 import ./units { Airflow }
-import ./zone { Choice, Choices }
+import ./zone { Choice, Choices, Needs }
 
 // Picks one of each room's choices, for a total of at most `limit` L/s. Each room gets at least its
 // first choice, whatever the limit. The rest of the air goes to keep rooms from overheating, then
@@ -28,6 +28,28 @@ pub fn share_out(rooms: [Choices], limit: Int) -> List<Airflow> {
 
   ration = if gainful.shortfall() < thrifty.shortfall() { gainful } else { thrifty }
   List.filled_by(rooms.size, room => rooms[room][ration.picks[room]].airflow)
+}
+
+// Returns the least air that keeps every room from overheating and makes `suited` of them
+// comfortable, or none if there aren't that many that can be.
+pub fn bare_airflows(rooms: [Needs], suited: Size) -> List<Airflow>? {
+  claim if result is some(airflows) {
+    airflows.size == rooms.size and every at, needs in rooms {
+      airflows[at] == needs.safe or needs.comfortable == airflows[at]
+    }
+  }
+
+  var extras = List<(Size, Airflow)>()
+  for room, needs in rooms {
+    if needs.comfortable is some(airflow) { extras.push((room, airflow)) }
+  }
+
+  if extras.size < suited { return none }
+  extras.sort_by(((room, airflow)) => airflow - rooms[room].safe)
+
+  var airflows = rooms.map(needs => needs.safe)
+  for (room, airflow) in extras[..suited] { airflows[room] = airflow }
+  airflows
 }
 
 // Which of its choices each room has so far, and the air that's left.

@@ -88,3 +88,16 @@ test "of rooms that need about the same air, those that gain most are made comfo
     expect airflows[4] == 101 and left.sum() == gains[..4 - served].sum()
   }
 }
+
+test "bare airflows suit the rooms that need least extra, and give the others none" {
+  rooms = [
+    Needs { safe: 180, comfortable: 200 },
+    Needs { safe: 7, comfortable: 40 },
+    Needs { safe: 5, comfortable: none },
+    Needs { safe: 300, comfortable: 300 },
+  ]
+  expect bare_airflows(rooms, each(0, 1)) == [180, 7, 5, 300]
+  expect bare_airflows(rooms, 2) == [200, 7, 5, 300]
+  expect bare_airflows(rooms, 3) == [200, 40, 5, 300]
+  expect bare_airflows(rooms, 4) is none
+}

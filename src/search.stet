@@ -8,7 +8,7 @@ import ./fresh_air { Share }
 import ./rationing
 import ./school { Room, School }
 import ./units { Airflow, Celsius, Tenths, to_whole, total }
-import ./zone { Choices, Zone }
+import ./zone { Choices, Needs, Zone }
 
 // The settings to try: each of these supply temperatures with each of these shares.
 pub data Grid { supplies: List<Celsius>, shares: List<Share> }
@@ -329,6 +329,7 @@ fn plans_at(site: School, setting: Setting) -> List<Candidate> {
     if wanted == latest.airflows { return plans }
     latest = circuit.balance(site, setting, wanted) catch _obstacle {
       plans += rationed_plans(site, setting, least, rooms, latest, total(wanted))
+      if best_of(plans) is some(best) { plans += bare_plans(site, setting, least, best) }
       break
     }
 
@@ -391,7 +392,7 @@ fn first_plan(site: School, setting: Setting, least: [Airflow]) -> Plan {
   }
 }
 
-// The coil's limit is found to one part in this many, which is finer than a damper's step.
+// The coil's limit is found to one part in this many. `bare_plans` sees to the last litres.
 const limit_precision = 400
 
 // The coil can cool the `fitted` plan's air, but not a total of `wanted` L/s. This halves the gap
@@ -430,6 +431,38 @@ fn rationed_plans(
   plans
 }
 
+// Rationing stops short of the coil's limit, and hands out spare air, which can cost the coil more
+// than the same litres would elsewhere. So this gives rooms just what they need, to the litre:
+// first to keep them all from overheating, and then to suit one more than the best plan so far, for
+// as long as the coil can. It returns each plan that works on the way.
+fn bare_plans(
+  site: School,
+  setting: Setting,
+  least: [Airflow],
+  start: Candidate,
+) -> List<Candidate> {
+  from site
+  proved require circuit.are_allowed(site, setting.share, least)
+  claim every tried in result { tried.plan.site == site and tried.plan.setting == setting }
+  claim every circuit.balance(_, _, _) returned plan {
+    any tried in result { identical(tried.plan, plan) }
+  }
+
+  // A plan can fall short because it changes the supply's moisture, and with it the rooms' needs.
+  var plans = List<Candidate>(), best = start.rank, supply = start.plan.state.supply, setbacks = 0
+  while setbacks < max_rounds {
+    rooms = room_needs(site, setting.share, least, supply) else break
+    suited = if best.overheats { 0 } else { rooms.size - best.rooms_missed + 1 }
+    airflows = rationing.bare_airflows(rooms, suited) else break
+    tried = Candidate(circuit.balance(site, setting, airflows) catch _obstacle { break })
+    if tried.rank.beats(best) { best = tried.rank } else { setbacks += 1 }
+    supply = tried.plan.state.supply
+    plans.push(tried)
+  }
+
+  plans
+}
+
 fn least_airflows(site: School, share: Share) -> List<Airflow>? {
   claim if result is some(airflows) { circuit.are_allowed(site, share, airflows) }
   claim if result is some(airflows) {
@@ -452,13 +485,14 @@ fn least_airflows(site: School, share: Share) -> List<Airflow>? {
   airflows
 }
 
-// Each choice fits its room's duct and brings its fresh air.
+// The airflow fits the room's duct and brings its fresh air.
+spec fn is_allowed(site: School, room: Room, share: Share, airflow: Airflow) -> Bool {
+  airflow <= room.max_airflow_lps and fresh_air.is_enough(site.pupil, room, airflow, share)
+}
+
 spec fn are_all_allowed(site: School, share: Share, rooms: [Choices]) -> Bool {
   rooms.size == site.rooms.size and every at, room in site.rooms {
-    every choice in rooms[at] {
-      choice.airflow <= room.max_airflow_lps
-        and fresh_air.is_enough(site.pupil, room, choice.airflow, share)
-    }
+    every choice in rooms[at] { is_allowed(site, room, share, choice.airflow) }
   }
 }
 
@@ -470,6 +504,23 @@ fn room_choices(site: School, share: Share, least: [Airflow], supply: air.Air) -
     room = site.rooms[at]
     Zone(site, room).choices(supply, least[at], room.max_airflow_lps)
   })
+}
+
+fn room_needs(site: School, share: Share, least: [Airflow], supply: air.Air) -> List<Needs>? {
+  proved require circuit.are_allowed(site, share, least)
+  claim if result is some(rooms) {
+    rooms.size == site.rooms.size and every at, room in site.rooms {
+      is_allowed(site, room, share, rooms[at].safe)
+        and if rooms[at].comfortable is some(airflow) { is_allowed(site, room, share, airflow) }
+    }
+  }
+
+  var rooms = List<Needs>()
+  for at, room in site.rooms {
+    rooms.push(try Zone(site, room).needs(supply, least[at], room.max_airflow_lps))
+  }
+
+  rooms
 }
 
 fn best_airflows(rooms: [Choices]) -> List<Airflow> {

@@ -193,6 +193,69 @@ spec fn Choice.improves_on(self, start: Choice) -> Bool {
   identical(self, start) or @beats(start) or (@is_perfect() and @airflow < start.airflow)
 }
 
+// The least air that keeps a room from overheating, and the least that makes it comfortable.
+pub data Needs { safe: Airflow, comfortable: Airflow? }
+
+// Returns none if the room overheats whatever it's given.
+pub fn Zone.needs(self, supply: Air, least: Airflow, most: Airflow) -> Needs? {
+  require least <= most
+  claim (result is none) == every choice in @choices(supply, least, most) { choice.overheats }
+  claim if result is some(needs) {
+    least <= needs.safe <= most and @just_meets(:safety, supply, least, needs.safe)
+  }
+
+  claim if result is some(needs) and needs.comfortable is some(airflow) {
+    least <= airflow <= most and @just_meets(:comfort, supply, least, airflow)
+  }
+
+  choices = @choices(supply, least, most)
+  Needs {
+    safe: try @least_for(:safety, supply, choices),
+    comfortable: @least_for(:comfort, supply, choices),
+  }
+}
+
+type Need = safety | comfort
+
+fn Choice.meets(self, need: Need) -> Bool {
+  match need {
+    :safety => not @overheats
+    :comfort => not @overheats and @distance == 0
+  }
+}
+
+// This airflow meets the need, and a litre less wouldn't, or isn't allowed.
+spec fn Zone.just_meets(self, need: Need, supply: Air, least: Airflow, airflow: Airflow) -> Bool {
+  @choice(supply, airflow).meets(need)
+    and (airflow <= least or not @choice(supply, airflow - 1).meets(need))
+}
+
+// The choices are a step apart, so this looks below the first that meets the need, by halves.
+fn Zone.least_for(self, need: Need, supply: Air, choices: Choices) -> Airflow? {
+  proved require every choice in choices { identical(choice, @choice(supply, choice.airflow)) }
+  proved require every at in 1..choices.size { choices[at].airflow > choices[at - 1].airflow }
+  claim (result is not none) == any choice in choices { choice.meets(need) }
+  claim if result is some(airflow) {
+    @just_meets(need, supply, choices[0].airflow, airflow)
+      and (any choice in choices { choice.airflow <= airflow })
+      and any choice in choices { airflow <= choice.airflow }
+  }
+
+  first = try choices.find_where(choice => choice.meets(need))
+  if first == 0 { return choices[0].airflow }
+
+  var short = choices[first - 1].airflow, enough = choices[first].airflow
+  while enough - short > 1 {
+    invariant choices[first - 1].airflow <= short < enough <= choices[first].airflow
+    invariant @choice(supply, enough).meets(need) and not @choice(supply, short).meets(need)
+
+    middle = Airflow((short + enough) / 2)
+    if @choice(supply, middle).meets(need) { enough = middle } else { short = middle }
+  }
+
+  enough
+}
+
 pub fn Zone.choice(self, supply: Air, airflow: Airflow) -> Choice {
   claim result.airflow == airflow and result.distance >= 0 and result.reheat_w >= 0.0
   claim result.overheats == @condition(supply, airflow).overheats()

@@ -27,6 +27,8 @@ In a day, rules 1, 2, 3 and 5 hold in every period.
 10. `--reset` never gives a worse day than holding any of those temperatures.
 11. A shut room adds nothing to its period's air, water or electricity.
 12. The line about `--reset` appears just when it's due, and its figures agree with the two reports.
+13. At the coil's limit, air above fresh air goes first to keep rooms to 60 °C, and then to make
+    rooms comfortable, down to the last litre.
 
 ## Other rules
 - The plan with the fewest rooms missed wins, then the one nearest to the range, then the one with
@@ -40,10 +42,9 @@ In a day, rules 1, 2, 3 and 5 hold in every period.
 - An empty room that's open still gets 1 L/s, and the supply always has at least 1% outdoor air.
 - Airflows are whole litres a second, tried in steps of 2% and then to the litre around the best
   step. A room that can be comfortable with no reheating asks for the least air that does that.
-- If the coil can't cool all the air that the rooms want, each gets its fresh air first. The rest
-  goes to keep rooms under 60 °C, then to make as many rooms comfortable as it can, and then
-  wherever a litre does the most good. Those rooms are the ones that need least air, or the ones
-  that gain most for each litre, whichever leaves the school nearer to its range.
+- At the coil's limit, the rooms that are made comfortable are the ones that need least air, or the
+  ones that gain most for each litre, whichever leaves the school nearer to its range. What's left
+  goes wherever a litre does the most good.
 - A supply temperature is given up if the coil can't hold it with every room on its least air, at
   any share. One that's warmer than outdoors is also tried with every damper wide open.
 - A room is judged by its readings as they're shown, to a tenth. The ends of the range are inside it.

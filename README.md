@@ -12,9 +12,10 @@ The rooms share one cooling coil and one fan, and each has a damper and an elect
 The first run tries each supply temperature, a tenth of a degree apart, with each whole percentage
 of outdoor air. For each pair it chooses the rooms' airflows, and solves the loop of return air,
 mixing, condensation and supply. If the coil can't cool all the air that the rooms want, it rations
-the air to make as many of them comfortable as it can. Last, it moves the best plan's dampers one at
-a time, while that helps. `--supply` tries just one temperature, to show what it would cost. The
-file can be `-` for standard input. On four cores, 4 rooms take about a second and 400 take 30.
+the air, to the litre: first to keep rooms to 60 °C, and then to make as many comfortable as it can.
+Last, it moves the best plan's dampers one at a time, and trades air between two rooms, while that
+helps. `--supply` tries just one temperature, to show what it would cost. The file can be `-` for
+standard input. On four cores, 4 rooms take about a second and 400 take 30.
 Ducts that are entered as ten times their size can make it ten times as slow.
 
 The report begins like this. It goes on to the air around the loop, each coil row (wet or dry), the
@@ -173,6 +174,8 @@ Only tested:
 - That the plans tried include a good one, and that a supply which is refused as too cold has no
   plan. Both are compared with brute force on schools of one or two rooms, with coils that are big
   enough and too small.
+- That the coil's last litres go to keep rooms to 60 °C, and then to make them comfortable. That's
+  tried on drawn schools, with a coil that can only just do so.
 - How far outside its range a room is, which decides between plans that miss as many rooms.
 - Reading the command line and the file, and working out the water and electricity.
 - In a day: a refused period's reason, and that no temperature above the stated top is tried.
@@ -188,5 +191,3 @@ another order can change the answer, and [REVIEWS.md](REVIEWS.md) has examples.
   though some mix of the two might hold it. If only the most holds it, the plan can keep more air
   than suits a room.
 - When air is rationed, two ways of picking the rooms to make comfortable are compared, and not all.
-- When the coil is at its limit, its last few litres can go to the wrong room. A small room can then
-  be listed, or get the school refused for passing 60 °C, though a plan exists that avoids it.

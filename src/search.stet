@@ -173,12 +173,18 @@ const max_trials = 2000
 
 // A room chooses its airflow for the supply as it stands, but another airflow may make the supply
 // drier or damper. So this moves one damper at a time, and keeps each move that betters the plan.
+// Air that helps in that way, or is the coil's last, goes to the first room that can take it. So
+// each round ends by trading air between rooms, which leaves the total as it is.
 fn polish(site: School, take start: Candidate) -> Candidate {
   proved require start.plan.site == site
   claim result.plan.site == site and result.plan.setting == start.plan.setting
   claim result.rank == start.rank or result.rank.beats(start.rank)
   claim every with_damper_moved(_, _, _, _) returned tried {
     if tried is some(moved) { not moved.rank.beats(result.rank) }
+  }
+
+  claim every with_air_traded(_, _, _) returned tried {
+    if tried is some(traded) { not traded.rank.beats(result.rank) }
   }
 
   var best = start, trials = 0
@@ -200,6 +206,17 @@ fn polish(site: School, take start: Candidate) -> Candidate {
       }
     }
 
+    var litres: Int = best.plan.airflows.max() else panic("a school has a room")
+    while litres > 0 {
+      if trials == max_trials { return best }
+      trials += 1
+      if with_air_traded(site, best.plan, litres) is some(traded) and traded.rank.beats(best.rank) {
+        best = traded
+      } else {
+        litres /= 2
+      }
+    }
+
     if best.rank == before { return best }
   }
 }
@@ -212,12 +229,56 @@ fn with_damper_moved(site: School, plan: Plan, at: Size, change: Int) -> Candida
     moved.plan.site == site and moved.plan.setting == plan.setting
   }
 
-  room = site.rooms[at]
-  least = fresh_air.least_airflow(site.pupil, room, plan.setting.share)
-    else panic("a plan's ducts carry its fresh air")
   var airflows = plan.airflows
-  airflows[at] = (airflows[at] + change).clamp(least, room.max_airflow_lps)
+  airflows[at] = (airflows[at] + change).clamp(least_in(plan, at), site.rooms[at].max_airflow_lps)
   Candidate(circuit.balance(site, plan.setting, airflows) catch _obstacle { return none })
+}
+
+// Moves air from the room that can best spare it to the one that can best use it.
+fn with_air_traded(site: School, plan: Plan, litres: Int) -> Candidate? {
+  from site
+  proved require plan.site == site
+  claim if result is some(traded) {
+    traded.plan.site == site and traded.plan.setting == plan.setting
+  }
+
+  rooms = List.filled_by(site.rooms.size, at => Size(at))
+  giver = try best_room_for(plan, rooms, -litres)
+  taker = try best_room_for(plan, rooms.filter(at => at != giver), litres)
+  var airflows = plan.airflows
+  airflows[giver] = plan.airflows[giver] - litres
+  airflows[taker] = plan.airflows[taker] + litres
+  Candidate(circuit.balance(site, plan.setting, airflows) catch _obstacle { return none })
+}
+
+// Of these rooms, returns the one in which a change of airflow would do the plan's rank most good,
+// or least harm, with the supply as it stands.
+fn best_room_for(plan: Plan, rooms: [Size], change: Int) -> Size? {
+  claim if result is some(at) {
+    at < plan.site.rooms.size
+      and least_in(plan, at) <= plan.airflows[at] + change <= plan.site.rooms[at].max_airflow_lps
+  }
+
+  able = rooms.filter(at => {
+    least_in(plan, at) <= plan.airflows[at] + change <= plan.site.rooms[at].max_airflow_lps
+  })
+
+  try able.min_by(at => {
+    zone = Zone(plan.site, plan.site.rooms[at])
+    before = zone.choice(plan.state.supply, plan.airflows[at])
+    after = zone.choice(plan.state.supply, plan.airflows[at] + change)
+    (
+      Int(after.overheats) - Int(before.overheats),
+      Int(after.distance > 0) - Int(before.distance > 0),
+      after.distance - before.distance,
+      after.reheat_w - before.reheat_w,
+    )
+  })
+}
+
+fn least_in(plan: Plan, at: Size) -> Airflow {
+  fresh_air.least_airflow(plan.site.pupil, plan.site.rooms[at], plan.setting.share)
+    else panic("a plan's ducts carry its fresh air")
 }
 
 // The duct can't carry the room's fresh air, even with nothing but outdoor air.

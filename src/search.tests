@@ -451,3 +451,43 @@ test "a coil that can only just keep rooms to 60 °C, and suit some, does so" (
   plan = best_plan(limited, Grid { supplies: [13], shares: [setting.share] })
   expect Rank.of(plan).rooms_missed <= known.rooms_missed
 }
+
+// All that's reported of a plan, to the last bit, with its rooms in the order of their names.
+fn figures_of(plan: Plan) -> Text {
+  rooms = List.filled_by(plan.airflows.size, at => {
+    room = plan.state.rooms[at]
+    "{plan.site.rooms[at].name} {plan.airflows[at]} {room.air.temperature} {room.air.moisture} "
+      + "{room.reheat_w}"
+  })
+
+  "{plan.setting} {rooms.sorted()} {plan.state.returned.temperature} "
+    + "{plan.state.returned.moisture} {plan.electricity_w()} {plan.reheat_w()} {plan.coil_water()} "
+    + "{plan.fog_water()} {plan.room_water()}"
+}
+
+const six_rooms = `
+  {"outdoor": {"temperature_c": 33, "humidity_percent": 60}, "pupil": {"fresh_air_lps": 8},
+   "coil": {"rows": 4, "face_area_m2": 3, "water_lps": 3}, "rooms": [
+    {"name": "R0", "pupils": 36, "max_airflow_lps": 1000, "heat_w": 500, "walls_w_per_k": 50,
+     "leak_lps": 100, "max_reheat_w": 0},
+    {"name": "R1", "pupils": 0, "max_airflow_lps": 400, "heat_w": 500, "leak_lps": 20,
+     "max_reheat_w": 0},
+    {"name": "R2", "pupils": 40, "max_airflow_lps": 800, "heat_w": 5000, "leak_lps": 10,
+     "max_reheat_w": 0, "extra_fresh_air_lps": 50},
+    {"name": "R3", "pupils": 12, "max_airflow_lps": 600, "leak_lps": 10, "max_reheat_w": 0},
+    {"name": "R4", "pupils": 40, "max_airflow_lps": 1500, "heat_w": 500},
+    {"name": "R5", "pupils": 0, "max_airflow_lps": 1500, "heat_w": 3000, "walls_w_per_k": 300}]}
+  `
+
+test "six rooms get one plan in any order, with no more reheating than the best order once got" {
+  site = school.read(six_rooms)
+  grid = Grid { supplies: [14.9, 15, 15.1], shares: [99, 100] }
+  plan = best_plan(site, grid)
+  rank = Rank.of(plan)
+  expect rank.rooms_missed == 1 and rank.distance <= 71 and rank.reheat_w <= 248
+  expect not site.comfort.faults(Reading.of(plan.state.rooms[3].air)).is_empty()
+
+  order = each([5, 4, 3, 2, 1, 0], [4, 1, 0, 5, 3, 2], [1, 5, 2, 4, 0, 3])
+  reordered = School { ..site, rooms: order.map(at => site.rooms[at]) }
+  expect figures_of(best_plan(reordered, grid)) == figures_of(plan)
+}

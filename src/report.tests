@@ -1,3 +1,4 @@
+import random
 import ./circuit { Setting }
 import ./coil { Coil }
 import ./day { Day }
@@ -302,4 +303,24 @@ test "a period with shut rooms reads as a school without them, but for one line"
   without = Report.of_day(schedule.best_schedule(Day(school_of(left), [club]), control))
   expect report
     == Report { ..without, text: without.text.replace("\nAir  ", "Shut: {names}\n\nAir  ") }
+}
+
+test "reordering a day's rooms only reorders its report's lines and names" (seed: u8) {
+  set_time_limit(120s)
+
+  // The coil can suit just some of these rooms, which are alike until a period changes them.
+  var site = school_of(List.filled_by(5, at => classroom("R{at}", 4000)))
+  site.coil.rows = 5
+  periods: school.PeriodEntries = [
+    PeriodEntry { name: "Alike", hours: 1 },
+    PeriodEntry { name: "Sun", hours: 2, rooms: [RoomChange { name: "R1", heat_w: 5000 }] },
+    PeriodEntry { name: "Club", hours: 4, rooms: [shut("R3")] },
+  ]
+  listed = day_report_of(site, 13, periods)
+
+  var rng = random.new(seed)
+  rng.shuffle(edit site.rooms)
+  shuffled = day_report_of(site, 13, periods)
+  expect not listed.is_comfortable and not shuffled.is_comfortable
+  expect shuffled.text.lines().sorted() == listed.text.lines().sorted()
 }

@@ -1,3 +1,4 @@
+import random
 import ./coil { Coil }
 import ./samples { classroom, school_of }
 import ./school { Outdoor, Room }
@@ -490,4 +491,60 @@ test "six rooms get one plan in any order, with no more reheating than the best 
   order = each([5, 4, 3, 2, 1, 0], [4, 1, 0, 5, 3, 2], [1, 5, 2, 4, 0, 3])
   reordered = School { ..site, rooms: order.map(at => site.rooms[at]) }
   expect figures_of(best_plan(reordered, grid)) == figures_of(plan)
+}
+
+// With few values, rooms often tie, or differ in just one field.
+fn drawn_room(name: Str, picks: [Bool; 7]) -> Room {
+  Room {
+    name,
+    pupils: if picks[0] { 12 } else { 30 },
+    max_airflow_lps: if picks[1] { 500 } else { 800 },
+    heat_w: if picks[2] { 300 } else { 4000 },
+    walls_w_per_k: if picks[3] { 150 } else { 0 },
+    leak_lps: if picks[4] { 30 } else { 0 },
+    extra_fresh_air_lps: if picks[5] { 20 } else { 0 },
+    max_reheat_w: if picks[6] { 0 } else { none },
+  }
+}
+
+// A refusal may name another room, so this gives only its kind.
+fn answer_for(site: School, grid: Grid) -> Text {
+  plan = best_plan(site, grid) catch refusal {
+    return match refusal {
+      :duct_too_small(_, _) => "a duct is too small"
+      :overheats(_) => "a room overheats"
+      :no_setting(_, _) => "{refusal}"
+    }
+  }
+
+  figures_of(plan)
+}
+
+type Supply = Int where 12 <= it <= 19
+type FaceTenths = Int where 5 <= it <= 20
+
+test "the order of the rooms changes no bit of the plan, or whether there is one" (
+  kinds: [[Bool; 7]; 3],
+  rows: Rows,
+  face: FaceTenths,
+  supply_c: Supply,
+  seed: u8,
+) {
+  set_time_limit(120s)
+
+  // Each room has a twin, which differs only in name.
+  var rooms = List.filled_by(6, at => drawn_room("R{at}", kinds[at % 3]))
+  area = units.Hundredths.units(10 * face)
+  site = School {
+    ..school_of(copy rooms),
+    coil: Coil { rows, face_area_m2: area, water_lps: area * 3 },
+  }
+
+  grid = Grid { supplies: [Celsius(supply_c)], shares: [60, 100] }
+  answer = answer_for(site, grid)
+  expect answer_for(School { ..site, rooms: rooms.reversed() }, grid) == answer
+
+  var rng = random.new(seed)
+  rng.shuffle(edit rooms)
+  expect answer_for(School { ..site, rooms }, grid) == answer
 }

@@ -29,8 +29,11 @@ In a day, rules 1, 2, 3 and 5 hold in every period.
 12. The line about `--reset` appears just when it's due, and its figures agree with the two reports.
 13. At the coil's limit, air above fresh air goes first to keep rooms to 60 °C, and then to make
     rooms comfortable, down to the last litre.
+14. The order in which the rooms are listed never changes the plan, or whether there is one.
 
 ## Other rules
+- Where rooms differ only in name, and can't all get the same air, their names decide which gets what.
+- A refusal names the first room in the file that it applies to.
 - The plan with the fewest rooms missed wins, then the one nearest to the range, then the one with
   least reheating, and then least electricity. So one room can be left much hotter to bring another
   just inside, kilowatts can go on a tenth of a point, and saving reheat can cost more in all.

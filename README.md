@@ -18,6 +18,8 @@ helps. `--supply` tries just one temperature, to show what it would cost. The fi
 standard input. On four cores, 4 rooms take about a second and 400 take 30.
 Ducts that are entered as ten times their size can make it ten times as slow.
 
+The order of the rooms in the file is only their order in the report, and never changes the plan.
+
 The report begins like this. It goes on to the air around the loop, each coil row (wet or dry), the
 water drained and the electricity used.
 
@@ -176,12 +178,12 @@ Only tested:
   enough and too small.
 - That the coil's last litres go to keep rooms to 60 °C, and then to make them comfortable. That's
   tried on drawn schools, with a coil that can only just do so.
+- That the rooms' order changes no bit of a plan. That's tried on drawn schools, with twin rooms.
 - How far outside its range a room is, which decides between plans that miss as many rooms.
 - Reading the command line and the file, and working out the water and electricity.
 - In a day: a refused period's reason, and that no temperature above the stated top is tried.
 
-A better plan than the reported one can exist, even with fewer rooms missed. Listing the rooms in
-another order can change the answer, and [REVIEWS.md](REVIEWS.md) has examples.
+A better plan than the reported one can exist, even with fewer rooms missed.
 - A room's airflow is tried in steps of 2%, and to the litre only around the best step. So a narrow
   band of better airflows elsewhere can be missed.
 - More air to one room can dry the supply for the others. That's only tried on the best plan, one

@@ -5,7 +5,7 @@ import ./coil { Cooling, Exchanger }
 import ./fresh_air { Share }
 import ./roots
 import ./school { School }
-import ./units { Airflow, Celsius, total }
+import ./units { Airflow, Celsius, add_up, total }
 import ./zone { Condition, Zone }
 
 // The supply temperature is measured as the air leaves the coil, before the fan warms it.
@@ -119,13 +119,11 @@ fn return_and_mix(
   airflows: [Airflow],
   rooms: [Condition],
 ) -> (Air, Settled) {
-  var flow = 0.0, temperature_sum = 0.0, moisture_sum = 0.0
-  for at, room in rooms {
-    airflow = F64(airflows[at])
-    flow += airflow
-    temperature_sum += airflow * room.air.temperature
-    moisture_sum += airflow * room.air.moisture
-  }
+  flow = F64(total(airflows))
+  temperature_sum =
+    add_up(List.filled_by(rooms.size, at => F64(airflows[at]) * rooms[at].air.temperature))
+  moisture_sum =
+    add_up(List.filled_by(rooms.size, at => F64(airflows[at]) * rooms[at].air.moisture))
 
   // Any fog in the return duct is carried on, and the mixing box drains what's left of it.
   returned = air.settle(temperature_sum / flow, moisture_sum / flow).air
@@ -145,10 +143,10 @@ pub fn Plan.airflow(self) -> Int { total(@airflows) }
 pub fn Plan.cooling_w(self) -> F64 { @site.coil.heat_removed(@state.cooling) }
 pub fn Plan.chiller_w(self) -> F64 { @cooling_w() / F64(@site.plant.chiller_cop) }
 pub fn Plan.fan_w(self) -> F64 { F64(@airflow()) * F64(@site.plant.fan_w_per_lps) }
-pub fn Plan.reheat_w(self) -> F64 { @state.rooms.sum(room => room.reheat_w) }
+pub fn Plan.reheat_w(self) -> F64 { add_up(@state.rooms.map(room => room.reheat_w)) }
 pub fn Plan.electricity_w(self) -> F64 { @chiller_w() + @fan_w() + @reheat_w() }
 
 // Water, in kg/s.
 pub fn Plan.coil_water(self) -> F64 { @state.cooling.rows.sum(row => row.drained()) }
 pub fn Plan.fog_water(self) -> F64 { F64(@airflow()) * kg_per_litre * @state.mixed.condensed }
-pub fn Plan.room_water(self) -> F64 { @state.rooms.sum(room => room.condensed_kg_per_s) }
+pub fn Plan.room_water(self) -> F64 { add_up(@state.rooms.map(room => room.condensed_kg_per_s)) }

@@ -1,11 +1,12 @@
-// Shares out the air that the coil can cool, when the rooms want more than that.
+// Shares out the air that the coil can cool, when the rooms want more than that. Ties are settled
+// by `order`, which has each room's position once, and never by the positions themselves.
 import ./units { Airflow }
 import ./zone { Choice, Choices, Needs }
 
 // Picks one of each room's choices, for a total of at most `limit` L/s. Each room gets at least its
 // first choice, whatever the limit. The rest of the air goes to keep rooms from overheating, then
 // to bring as many as possible into their range, and then wherever a litre does the most good.
-pub fn share_out(rooms: [Choices], limit: Int) -> List<Airflow> {
+pub fn share_out(rooms: [Choices], order: [Size], limit: Int) -> List<Airflow> {
   claim result.size == rooms.size
   claim every at, choices in rooms {
     any choice in choices { choice.airflow == result[at] }
@@ -13,6 +14,7 @@ pub fn share_out(rooms: [Choices], limit: Int) -> List<Airflow> {
 
   var thrifty = Ration {
     rooms,
+    order,
     picks: List.filled(rooms.size, Size(0)),
     spare: limit - rooms.sum(choices => Int(choices[0].airflow)),
   }
@@ -32,7 +34,7 @@ pub fn share_out(rooms: [Choices], limit: Int) -> List<Airflow> {
 
 // Returns the least air that keeps every room from overheating and makes `suited` of them
 // comfortable, or none if there aren't that many that can be.
-pub fn bare_airflows(rooms: [Needs], suited: Size) -> List<Airflow>? {
+pub fn bare_airflows(rooms: [Needs], order: [Size], suited: Size) -> List<Airflow>? {
   claim if result is some(airflows) {
     airflows.size == rooms.size and every at, needs in rooms {
       airflows[at] == needs.safe or needs.comfortable == airflows[at]
@@ -40,8 +42,8 @@ pub fn bare_airflows(rooms: [Needs], suited: Size) -> List<Airflow>? {
   }
 
   var extras = List<(Size, Airflow)>()
-  for room, needs in rooms {
-    if needs.comfortable is some(airflow) { extras.push((room, airflow)) }
+  for room in order {
+    if rooms[room].comfortable is some(airflow) { extras.push((room, airflow)) }
   }
 
   if extras.size < suited { return none }
@@ -53,7 +55,7 @@ pub fn bare_airflows(rooms: [Needs], suited: Size) -> List<Airflow>? {
 }
 
 // Which of its choices each room has so far, and the air that's left.
-type Ration { rooms: [Choices], picks: List<Size>, spare: Int }
+type Ration { rooms: [Choices], order: [Size], picks: List<Size>, spare: Int }
 
 // A move to a later choice for one room. Its gain is in distance, and then in reheating.
 data Upgrade { room: Size, pick: Size, extra_lps: Int, gain_per_lps: (F64, F64) }
@@ -78,15 +80,15 @@ fn Ration.grant(edit self, upgrade: Upgrade) {
 
 // The rooms' distance from their range, and then their reheating.
 fn Ration.shortfall(self) -> (Int, F64) {
-  picked = List.filled_by(@rooms.size, room => @rooms[room][@picks[room]])
+  picked = @order.map(room => @rooms[room][@picks[room]])
   (picked.sum(choice => choice.distance), picked.sum(choice => choice.reheat_w))
 }
 
 // Each room's least move that would meet a need, with the cheapest first.
 fn Ration.upgrades_to(self, is_met: fn(Choice) -> Bool) -> List<Upgrade> {
   var upgrades = List<Upgrade>()
-  for room, choices in @rooms {
-    if choices.find_where(is_met) is some(pick) and pick > @picks[room] {
+  for room in @order {
+    if @rooms[room].find_where(is_met) is some(pick) and pick > @picks[room] {
       upgrades.push(@upgrade(room, pick))
     }
   }
@@ -123,7 +125,7 @@ fn Ration.serve_most_gainful(edit self, is_met: fn(Choice) -> Bool) {
 
 fn Ration.spend_rest(edit self) {
   var waiting = Heap<Upgrade>()
-  for room in 0..@rooms.size {
+  for room in @order {
     if @best_upgrade(room) is some(upgrade) { waiting.push(upgrade, gains_more) }
   }
 

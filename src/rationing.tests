@@ -3,32 +3,36 @@ fn room_of(steps: [(Int, Int)]) -> Choices {
   steps.map(((airflow, distance)) => Choice { airflow, overheats: false, distance, reheat_w: 0.0 })
 }
 
+fn share_as_listed(rooms: [Choices], limit: Int) -> List<Airflow> {
+  share_out(rooms, List.filled_by(rooms.size, at => Size(at)), limit)
+}
+
 test "a room is brought into its range before another is brought nearer to it" {
   rooms = [room_of([(100, 900), (150, 500), (200, 300)]), room_of([(100, 10), (200, 0)])]
-  expect share_out(rooms, 299) == [150, 100]
-  expect share_out(rooms, 300) == [100, 200]
-  expect share_out(rooms, 350) == [150, 200]
+  expect share_as_listed(rooms, 299) == [150, 100]
+  expect share_as_listed(rooms, 300) == [100, 200]
+  expect share_as_listed(rooms, 350) == [150, 200]
 }
 
 test "a room is kept from overheating before any other is served" {
   cooled = Choice { airflow: 200, overheats: false, distance: 1600, reheat_w: 0.0 }
   kiln: Choices = [Choice { ..cooled, airflow: 100, overheats: true, distance: 1800 }, cooled]
-  expect share_out([room_of([(100, 500), (110, 0)]), kiln], 300) == [100, 200]
+  expect share_as_listed([room_of([(100, 500), (110, 0)]), kiln], 300) == [100, 200]
 }
 
 test "the rest of the air goes where a litre gains most, even past a poor step" {
   steady = room_of([(100, 90), (110, 80), (120, 70)])
   uneven = room_of([(100, 90), (110, 89), (120, 50)])
-  expect share_out([steady, uneven], 220) == [100, 120]
-  expect share_out([steady, uneven], 230) == [110, 120]
+  expect share_as_listed([steady, uneven], 220) == [100, 120]
+  expect share_as_listed([steady, uneven], 230) == [110, 120]
 }
 
 test "among comfortable rooms, the air goes where it saves most reheating" {
   start = Choice { airflow: 100, overheats: false, distance: 0, reheat_w: 500.0 }
   saves_little: Choices = [start, Choice { ..start, airflow: 110, reheat_w: 490.0 }]
   saves_much: Choices = [start, Choice { ..start, airflow: 110, reheat_w: 300.0 }]
-  expect share_out([saves_little, saves_much], 210) == [100, 110]
-  expect share_out([saves_much, saves_little], 210) == [110, 100]
+  expect share_as_listed([saves_little, saves_much], 210) == [100, 110]
+  expect share_as_listed([saves_much, saves_little], 210) == [110, 100]
 }
 
 type Small = Int where 1 <= it <= 9
@@ -59,7 +63,7 @@ test "the limit is kept, and no other picks within it make more rooms comfortabl
       }
     }
 
-    airflows = share_out(rooms, limit)
+    airflows = share_as_listed(rooms, limit)
     spare = max(limit, 3) - airflows.sum(airflow => Int(airflow))
     var comfortable = 0
     for at, choices in rooms {
@@ -83,7 +87,7 @@ test "of rooms that need about the same air, those that gain most are made comfo
   with_cheap = List.filled_by(5, at => if at < 4 { rooms[at] } else { room_of([(1, 1), (101, 0)]) })
   gains = drawn.map(step => Int(step.gain))[..].sorted()
   for served in 0..=4 {
-    airflows = share_out(with_cheap, 105 + 1009 * served)
+    airflows = share_as_listed(with_cheap, 105 + 1009 * served)
     left = List.filled_by(4, at => if airflows[at] == 1 { Int(drawn[at].gain) } else { 0 })
     expect airflows[4] == 101 and left.sum() == gains[..4 - served].sum()
   }
@@ -96,8 +100,18 @@ test "bare airflows suit the rooms that need least extra, and give the others no
     Needs { safe: 5, comfortable: none },
     Needs { safe: 300, comfortable: 300 },
   ]
-  expect bare_airflows(rooms, each(0, 1)) == [180, 7, 5, 300]
-  expect bare_airflows(rooms, 2) == [200, 7, 5, 300]
-  expect bare_airflows(rooms, 3) == [200, 40, 5, 300]
-  expect bare_airflows(rooms, 4) is none
+  expect bare_airflows(rooms, [0, 1, 2, 3], each(0, 1)) == [180, 7, 5, 300]
+  expect bare_airflows(rooms, [0, 1, 2, 3], 2) == [200, 7, 5, 300]
+  expect bare_airflows(rooms, [0, 1, 2, 3], 3) == [200, 40, 5, 300]
+  expect bare_airflows(rooms, [0, 1, 2, 3], 4) is none
+}
+
+test "a tie goes to the room that's first in the order, wherever it's listed" {
+  alike = room_of([(100, 10), (200, 0)])
+  expect share_out([alike, alike], [0, 1], 300) == [200, 100]
+  expect share_out([alike, alike], [1, 0], 300) == [100, 200]
+
+  needs = Needs { safe: 100, comfortable: 200 }
+  expect bare_airflows([needs, needs], [0, 1], 1) == [200, 100]
+  expect bare_airflows([needs, needs], [1, 0], 1) == [100, 200]
 }

@@ -54,7 +54,7 @@ pub fn Rank.of(plan: Plan) -> Rank {
   claim result.distance
     == plan.state.rooms.sum(room => plan.site.comfort.distance(Reading.of(room.air)))
   claim if result.rooms_missed == 0 { result.distance == 0 }
-  claim result.reheat_w == to_whole(plan.state.rooms.sum(room => room.reheat_w))
+  claim result.reheat_w == to_whole(units.add_up(plan.state.rooms.map(room => room.reheat_w)))
   claim result.electricity_mw
     == to_whole(1000.0 * (plan.chiller_w() + plan.fan_w() + plan.reheat_w()))
 
@@ -183,14 +183,15 @@ fn polish(site: School, take start: Candidate) -> Candidate {
     if tried is some(moved) { not moved.rank.beats(result.rank) }
   }
 
-  claim every with_air_traded(_, _, _) returned tried {
+  claim every with_air_traded(_, _, _, _) returned tried {
     if tried is some(traded) { not traded.rank.beats(result.rank) }
   }
 
+  order = site.planning_order()
   var best = start, trials = 0
   loop {
     before = best.rank
-    for at in 0..best.plan.airflows.size {
+    for at in order {
       var stride: Int = best.plan.airflows[at]
       while stride > 0 {
         for change in [stride, -stride] {
@@ -210,7 +211,8 @@ fn polish(site: School, take start: Candidate) -> Candidate {
     while litres > 0 {
       if trials == max_trials { return best }
       trials += 1
-      if with_air_traded(site, best.plan, litres) is some(traded) and traded.rank.beats(best.rank) {
+      if with_air_traded(site, best.plan, order, litres) is some(traded)
+          and traded.rank.beats(best.rank) {
         best = traded
       } else {
         litres /= 2
@@ -235,16 +237,15 @@ fn with_damper_moved(site: School, plan: Plan, at: Size, change: Int) -> Candida
 }
 
 // Moves air from the room that can best spare it to the one that can best use it.
-fn with_air_traded(site: School, plan: Plan, litres: Int) -> Candidate? {
+fn with_air_traded(site: School, plan: Plan, order: [Size], litres: Int) -> Candidate? {
   from site
   proved require plan.site == site
   claim if result is some(traded) {
     traded.plan.site == site and traded.plan.setting == plan.setting
   }
 
-  rooms = List.filled_by(site.rooms.size, at => Size(at))
-  giver = try best_room_for(plan, rooms, -litres)
-  taker = try best_room_for(plan, rooms.filter(at => at != giver), litres)
+  giver = try best_room_for(plan, order, -litres)
+  taker = try best_room_for(plan, order.filter(at => at != giver), litres)
   var airflows = plan.airflows
   airflows[giver] = plan.airflows[giver] - litres
   airflows[taker] = plan.airflows[taker] + litres
@@ -474,11 +475,12 @@ fn rationed_plans(
     any tried in result { identical(tried.plan, plan) }
   }
 
+  order = site.planning_order()
   var plans = List<Candidate>(), rooms = first_choices
   var fits = fitted.airflow(), too_much = wanted
   while too_much - fits > max(fits / limit_precision, 1) {
     limit = (fits + too_much) / 2
-    airflows = rationing.share_out(rooms, limit)
+    airflows = rationing.share_out(rooms, order, limit)
     plan = circuit.balance(site, setting, airflows) catch _obstacle {
       too_much = limit
       continue
@@ -509,12 +511,14 @@ fn bare_plans(
     any tried in result { identical(tried.plan, plan) }
   }
 
+  order = site.planning_order()
+
   // A plan can fall short because it changes the supply's moisture, and with it the rooms' needs.
   var plans = List<Candidate>(), best = start.rank, supply = start.plan.state.supply, setbacks = 0
   while setbacks < max_rounds {
     rooms = room_needs(site, setting.share, least, supply) else break
     suited = if best.overheats { 0 } else { rooms.size - best.rooms_missed + 1 }
-    airflows = rationing.bare_airflows(rooms, suited) else break
+    airflows = rationing.bare_airflows(rooms, order, suited) else break
     tried = Candidate(circuit.balance(site, setting, airflows) catch _obstacle { break })
     if tried.rank.beats(best) { best = tried.rank } else { setbacks += 1 }
     supply = tried.plan.state.supply

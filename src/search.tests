@@ -344,9 +344,9 @@ test "if the coil can only suit one more room, it isn't one that then burns the 
     coil: Coil { rows: 4, face_area_m2: 8, water_lps: 25 },
   }
 
-  // Shaded R0 is comfortable on 836 L/s and 4900 W of reheating. Sunny R97 needs a little more air.
-  plan = best_plan(site, Grid { supplies: [18.8], shares: [100] })
-  expect Rank.of(plan).rooms_missed == 99 and plan.state.rooms.all(room => room.reheat_w < 500.0)
+  // Shaded R0 is comfortable on 836 L/s and 4900 W of reheating. Sunny R32 needs no more air.
+  rank = Rank.of(best_plan(site, Grid { supplies: [18.8], shares: [100] }))
+  expect rank.rooms_missed == 99 and rank.distance <= 38_779 and rank.reheat_w <= 565
 }
 
 // Returns a school of alike classrooms, with the office at this place among them.

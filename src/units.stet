@@ -15,6 +15,13 @@ pub type Airflow = Int where 1 <= it <= max_airflow
 
 pub fn total(airflows: [Airflow]) -> Int { airflows.sum(airflow => Int(airflow)) }
 
+// Floats round differently when they're added in another order, so this sorts them first. Use it
+// for any sum over rooms, since a last bit can tip a reading or the choice of plan.
+pub fn add_up(take terms: List<F64>) -> F64 {
+  terms.sort()
+  terms.sum()
+}
+
 pub fn to_whole(value: F64) -> Int {
   value.round().to_int() else panic("the inputs' ranges keep results finite")
 }

@@ -252,29 +252,29 @@ fn with_air_traded(site: School, plan: Plan, order: [Size], litres: Int) -> Cand
   Candidate(circuit.balance(site, plan.setting, airflows) catch _obstacle { return none })
 }
 
-// Of these rooms, returns the one in which a change of airflow would do the plan's rank most good,
-// or least harm, with the supply as it stands.
+// Of these rooms, returns the one in which a change of airflow would do most good, or least harm.
 fn best_room_for(plan: Plan, rooms: [Size], change: Int) -> Size? {
-  claim if result is some(at) {
-    at < plan.site.rooms.size
-      and least_in(plan, at) <= plan.airflows[at] + change <= plan.site.rooms[at].max_airflow_lps
-  }
+  claim if result is some(at) { can_change(plan, at, change) }
 
-  able = rooms.filter(at => {
-    least_in(plan, at) <= plan.airflows[at] + change <= plan.site.rooms[at].max_airflow_lps
-  })
+  able = rooms.filter(at => can_change(plan, at, change))
+  able[try able.find_min_by(at => harm_of_change(plan, at, change))]
+}
 
-  try able.min_by(at => {
-    zone = Zone(plan.site, plan.site.rooms[at])
-    before = zone.choice(plan.state.supply, plan.airflows[at])
-    after = zone.choice(plan.state.supply, plan.airflows[at] + change)
-    (
-      Int(after.overheats) - Int(before.overheats),
-      Int(after.distance > 0) - Int(before.distance > 0),
-      after.distance - before.distance,
-      after.reheat_w - before.reheat_w,
-    )
-  })
+fn can_change(plan: Plan, at: Size, change: Int) -> Bool {
+  least_in(plan, at) <= plan.airflows[at] + change <= plan.site.rooms[at].max_airflow_lps
+}
+
+// What the change adds to each part of the rank, in its order, with the supply as it stands.
+fn harm_of_change(plan: Plan, at: Size, change: Int) -> (Int, Int, Int, F64) {
+  zone = Zone(plan.site, plan.site.rooms[at])
+  before = zone.choice(plan.state.supply, plan.airflows[at])
+  after = zone.choice(plan.state.supply, plan.airflows[at] + change)
+  (
+    Int(after.overheats) - Int(before.overheats),
+    Int(after.distance > 0) - Int(before.distance > 0),
+    after.distance - before.distance,
+    after.reheat_w - before.reheat_w,
+  )
 }
 
 fn least_in(plan: Plan, at: Size) -> Airflow {

@@ -548,3 +548,26 @@ test "the order of the rooms changes no bit of the plan, or whether there is one
   rng.shuffle(edit rooms)
   expect answer_for(School { ..site, rooms }, grid) == answer
 }
+
+test "the coil's last litres suit a damp room that a litre more wouldn't" {
+  damp = Room {
+    name: "Damp",
+    pupils: 36,
+    max_airflow_lps: 1500,
+    leak_lps: 10,
+    extra_fresh_air_lps: 50,
+  }
+
+  site = School {
+    ..school_of([damp, Room { ..classroom("Hall", 4000), pupils: 108 }]),
+    coil: Coil { rows: 4, face_area_m2: 1.79, water_lps: 4.95 },
+    outdoor: Outdoor { temperature_c: 28, humidity_percent: 75 },
+    pupil: school.Pupil { fresh_air_lps: 3.5 },
+  }
+
+  // At 26.04 °C it's just dry enough. On more air it's cooler, and isn't reheated past 26 °C.
+  setting = Setting { supply_c: 16, share: 100 }
+  (limited, known) = at_its_limit(site, setting, [196, 378])
+  expect known.rooms_missed == 1
+  expect Rank.of(best_plan(limited, Grid { supplies: [16], shares: [100] })).rooms_missed == 1
+}

@@ -196,10 +196,10 @@ spec fn Choice.improves_on(self, start: Choice) -> Bool {
 // The least air that keeps a room from overheating, and the least that makes it comfortable.
 pub data Needs { safe: Airflow, comfortable: Airflow? }
 
-// Returns none if the room overheats whatever it's given.
+// Returns none if the room overheats on both its least air and its most.
 pub fn Zone.needs(self, supply: Air, least: Airflow, most: Airflow) -> Needs? {
   require least <= most
-  claim (result is none) == every choice in @choices(supply, least, most) { choice.overheats }
+  claim (result is not none) == (@meets(:safety, supply, least) or @meets(:safety, supply, most))
   claim if result is some(needs) {
     least <= needs.safe <= most and @just_meets(:safety, supply, least, needs.safe)
   }
@@ -208,49 +208,58 @@ pub fn Zone.needs(self, supply: Air, least: Airflow, most: Airflow) -> Needs? {
     least <= airflow <= most and @just_meets(:comfort, supply, least, airflow)
   }
 
-  choices = @choices(supply, least, most)
-  Needs {
-    safe: try @least_for(:safety, supply, choices),
-    comfortable: @least_for(:comfort, supply, choices),
-  }
+  safe = try @least_for(:safety, supply, least, most)
+  Needs { safe, comfortable: @least_for_comfort(supply, least, most) }
 }
 
-type Need = safety | comfort
+// A room can be just dry enough at the top of its range, and too damp on a litre more. So the steps
+// start from the least air that keeps it from being too warm.
+fn Zone.least_for_comfort(self, supply: Air, least: Airflow, most: Airflow) -> Airflow? {
+  proved require least <= most
+  claim if result is some(airflow) {
+    least <= airflow <= most and @just_meets(:comfort, supply, least, airflow)
+  }
 
-fn Choice.meets(self, need: Need) -> Bool {
-  match need {
-    :safety => not @overheats
-    :comfort => not @overheats and @distance == 0
+  cool = try @least_for(:coolness, supply, least, most)
+  choices = @choices(supply, cool, most)
+  step = try choices.first_where(choice => choice.distance == 0)
+  @least_for(:comfort, supply, cool, step.airflow)
+}
+
+type Need = safety | coolness | comfort
+
+fn Zone.meets(self, need: Need, supply: Air, airflow: Airflow) -> Bool {
+  condition = @condition(supply, airflow)
+  not condition.overheats() and match need {
+    :safety => true
+    :coolness => Reading.of(condition.air).temperature <= @comfort.max_c
+    :comfort => @comfort.distance(Reading.of(condition.air)) == 0
   }
 }
 
 // This airflow meets the need, and a litre less wouldn't, or isn't allowed.
 spec fn Zone.just_meets(self, need: Need, supply: Air, least: Airflow, airflow: Airflow) -> Bool {
-  @choice(supply, airflow).meets(need)
-    and (airflow <= least or not @choice(supply, airflow - 1).meets(need))
+  @meets(need, supply, airflow) and (airflow <= least or not @meets(need, supply, airflow - 1))
 }
 
-// The choices are a step apart, so this looks below the first that meets the need, by halves.
-fn Zone.least_for(self, need: Need, supply: Air, choices: Choices) -> Airflow? {
-  proved require every choice in choices { identical(choice, @choice(supply, choice.airflow)) }
-  proved require every at in 1..choices.size { choices[at].airflow > choices[at - 1].airflow }
-  claim (result is not none) == any choice in choices { choice.meets(need) }
+// Finds, by halves, the airflow at which the need comes to be met.
+fn Zone.least_for(self, need: Need, supply: Air, least: Airflow, most: Airflow) -> Airflow? {
+  proved require least <= most
+  claim (result is not none) == (@meets(need, supply, least) or @meets(need, supply, most))
   claim if result is some(airflow) {
-    @just_meets(need, supply, choices[0].airflow, airflow)
-      and (any choice in choices { choice.airflow <= airflow })
-      and any choice in choices { airflow <= choice.airflow }
+    least <= airflow <= most and @just_meets(need, supply, least, airflow)
   }
 
-  first = try choices.find_where(choice => choice.meets(need))
-  if first == 0 { return choices[0].airflow }
+  if @meets(need, supply, least) { return least }
+  if not @meets(need, supply, most) { return none }
 
-  var short = choices[first - 1].airflow, enough = choices[first].airflow
+  var short = least, enough = most
   while enough - short > 1 {
-    invariant choices[first - 1].airflow <= short < enough <= choices[first].airflow
-    invariant @choice(supply, enough).meets(need) and not @choice(supply, short).meets(need)
+    invariant least <= short < enough <= most
+    invariant @meets(need, supply, enough) and not @meets(need, supply, short)
 
     middle = Airflow((short + enough) / 2)
-    if @choice(supply, middle).meets(need) { enough = middle } else { short = middle }
+    if @meets(need, supply, middle) { enough = middle } else { short = middle }
   }
 
   enough

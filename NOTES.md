@@ -1,11 +1,9 @@
 # Notes
 
 ## Open questions about the spec
-- **May a period shut a room that still has pupils in it?** The ticket gives a shut room no air, and
-  SPEC.md says that no room's fresh air is cut below its pupils' allowance. Every room that the
-  ticket's cases shut is empty. Here rule 1 wins, and such a period is bad input. So an entry that
-  shuts a room needs `"pupils": 0` too, unless the school gives that room none. If `shut` should by
-  itself mean that the pupils have left, the refusal can go.
+- **Should a name with a mark of direction, such as U+200E, be accepted?** Unicode counts those marks
+  as default-ignorable, but they can reorder a line of the report, and names are printed as given.
+  So such a name is refused as unprintable.
 
 ## Rules that must always hold
 In a day, rules 1, 2, 3 and 5 hold in every period.
@@ -32,8 +30,6 @@ In a day, rules 1, 2, 3 and 5 hold in every period.
 14. The order in which the rooms are listed never changes the plan, or whether there is one.
 
 ## Other rules
-- Where rooms differ only in name, and can't all get the same air, their names decide which gets what.
-- A refusal names the first room in the file that it applies to.
 - The plan with the fewest rooms missed wins, then the one nearest to the range, then the one with
   least reheating, and then least electricity. So one room can be left much hotter to bring another
   just inside, kilowatts can go on a tenth of a point, and saving reheat can cost more in all.
@@ -59,8 +55,8 @@ In a day, rules 1, 2, 3 and 5 hold in every period.
   water.
 - A plan that leaves a room above 60 °C, where the saturation formula isn't trusted, loses to any
   plan that doesn't. If every plan that was tried does, the school is refused.
-- A name with a mark that changes the direction of text is refused as unprintable, though Unicode
-  counts those marks as default-ignorable.
+- Where rooms differ only in name but get different air, their names decide which gets what.
+- A refusal names the first room in the file that it applies to.
 - An unknown field is refused.
 - A day's rooms missed are counted in room-hours, so two rooms for an hour beat one for three.
 - Each period's electricity is compared to the nearest milliwatt, as a single moment's is.
@@ -71,6 +67,6 @@ In a day, rules 1, 2, 3 and 5 hold in every period.
   the same `--supply` if there's one.
 - `--supply` with `--reset` is refused even for a school without periods.
 - "Drains L/h" in the table of periods is the coil's water alone.
-- A shut room's `extra_fresh_air_lps` isn't supplied, and its `heat_w` and `leak_lps` have no effect.
-  The heat and damp that build up in it aren't carried into a later period.
+- A shut room's `heat_w` and `leak_lps` have no effect. The heat and damp that build up in it aren't
+  carried into a later period.
 - A period that shuts every room is refused for that, even if some of them have pupils.

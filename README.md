@@ -19,6 +19,8 @@ standard input. On four cores, 4 rooms take about a second and 400 take 30.
 Ducts that are entered as ten times their size can make it ten times as slow.
 
 The order of the rooms in the file is only their order in the report, and never changes the plan.
+An empty room that's open counts as much as a full one, so it can be made comfortable at a full
+one's cost. If it shouldn't count, shut it or leave it out.
 
 The report begins like this. It goes on to the air around the loop, each coil row (wet or dry), the
 water drained and the electricity used.
@@ -117,7 +119,8 @@ Music is open after school. That takes 1.73 kW, where leaving the empty rooms op
 
 Pupils always get their fresh air, so a shut room has to be empty: give it `"pupils": 0`, unless the
 school gives it none. A period that shuts a room with pupils in it, or shuts every room, is bad
-input, and is named.
+input, and is named. A shut room loses its `extra_fresh_air_lps` with no warning, so leave open one
+that needs that air for fumes.
 
 ## What's proved, and what's only tested
 Proved, for every run that isn't stopped by one of the checks further down. In a day, what's said of
@@ -187,9 +190,11 @@ A better plan than the reported one can exist, even with fewer rooms missed.
 - A room's airflow is tried in steps of 2%, and to the litre only around the best step. So a narrow
   band of better airflows elsewhere can be missed.
 - More air to one room can dry the supply for the others. That's only tried on the best plan, one
-  damper at a time, for at most 2,000 moves. So a plan that needs it at another setting, or from
-  two rooms at once, can be missed. It matters most with few rows and a warm `--supply`.
+  damper or one trade at a time, for at most 2,000 moves. So a plan that needs it at another
+  setting, or needs several dampers moved at once, can be missed. It matters most with few rows and
+  a warm `--supply`, or with many alike rooms.
 - A supply that's warmer than outdoors is refused if it fails both on the least air and on the most,
   though some mix of the two might hold it. If only the most holds it, the plan can keep more air
   than suits a room.
 - When air is rationed, two ways of picking the rooms to make comfortable are compared, and not all.
+  Both count litres, though with return air a litre can cost the coil more in one room than another.

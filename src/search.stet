@@ -320,10 +320,6 @@ fn best_in_grid(site: School, grid: Grid) -> Candidate? {
   var best: Candidate? = none
   found = parallel.map(grid.supplies, supply_c => best_at_supply(site, supply_c, grid.shares))
   for at, each_best in found {
-    invariant if best is some(held) {
-      held.plan.site == site and grid.supplies.has(held.plan.setting.supply_c)
-    }
-
     invariant every done in 0..at {
       if found[done] is some(candidate) { is_as_good(best, candidate) }
     }

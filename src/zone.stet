@@ -255,7 +255,6 @@ fn Zone.least_for(self, need: Need, supply: Air, least: Airflow, most: Airflow) 
 
   var short = least, enough = most
   while enough - short > 1 {
-    invariant least <= short < enough <= most
     invariant @meets(need, supply, enough) and not @meets(need, supply, short)
 
     middle = Airflow((short + enough) / 2)

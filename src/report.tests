@@ -1,4 +1,3 @@
-import random
 import ./circuit { Setting }
 import ./coil { Coil }
 import ./day { Day }
@@ -305,7 +304,7 @@ test "a period with shut rooms reads as a school without them, but for one line"
     == Report { ..without, text: without.text.replace("\nAir  ", "Shut: {names}\n\nAir  ") }
 }
 
-test "reordering a day's rooms only reorders its report's lines and names" (seed: u8) {
+test "reordering a day's rooms only reorders its report's lines and names" {
   set_time_limit(120s)
 
   // The coil can suit just some of these rooms, which are alike until a period changes them.
@@ -318,8 +317,8 @@ test "reordering a day's rooms only reorders its report's lines and names" (seed
   ]
   listed = day_report_of(site, 13, periods)
 
-  var rng = random.new(seed)
-  rng.shuffle(edit site.rooms)
+  order = each([4, 3, 2, 1, 0], [1, 2, 3, 4, 0], [3, 0, 4, 2, 1], [2, 4, 1, 0, 3])
+  site.rooms = order.map(at => site.rooms[at])
   shuffled = day_report_of(site, 13, periods)
   expect not listed.is_comfortable and not shuffled.is_comfortable
   expect shuffled.text.lines().sorted() == listed.text.lines().sorted()

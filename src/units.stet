@@ -18,6 +18,8 @@ pub fn total(airflows: [Airflow]) -> Int { airflows.sum(airflow => Int(airflow))
 // Floats round differently when they're added in another order, so this sorts them first. Use it
 // for any sum over rooms, since a last bit can tip a reading or the choice of plan.
 pub fn add_up(take terms: List<F64>) -> F64 {
+  claim identical(result, (old terms).sorted().sum())
+
   terms.sort()
   terms.sum()
 }

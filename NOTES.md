@@ -1,10 +1,5 @@
 # Notes
 
-## Open questions about the spec
-- **Should a name with a mark of direction, such as U+200E, be accepted?** Unicode counts those marks
-  as default-ignorable, but they can reorder a line of the report, and names are printed as given.
-  So such a name is refused as unprintable.
-
 ## Rules that must always hold
 In a day, rules 1, 2, 3 and 5 hold in every period.
 

@@ -69,7 +69,9 @@ It's JSON, like [examples/school.json](examples/school.json). A field with no de
 
 No two rooms may have the same name, nor two periods, and none may be blank. Names are compared
 without their case, surrounding spaces or Unicode's default-ignorable characters, such as a
-zero-width space, but are printed as given. Other look-alikes are different names.
+zero-width space, but are printed as given. Other look-alikes are different names. A name with a
+mark of direction, such as U+200E, is refused as unprintable, since it could reorder a line of the
+report.
 
 The model is a steady state at sea level, with well-mixed rooms. The coil's conductances are typical
 ones, and haven't been compared with a real coil, so set `fin_w_per_k_m2` to match your data sheet.

@@ -56,6 +56,28 @@ test "a school with no plan exits with 3" with scenarios {
   })
 }
 
+test "a refusal names the first room in the file that overheats, and not the hottest"
+    with scenarios {
+  with_tool(() => {
+    input = `
+      {"outdoor": {"temperature_c": 31, "humidity_percent": 75}, "pupil": {"fresh_air_lps": 8},
+       "coil": {"rows": 6, "face_area_m2": 1.2, "water_lps": 3}, "rooms": [
+        {"name": "1A", "pupils": 30, "max_airflow_lps": 600, "heat_w": 3000},
+        {"name": "Pottery", "pupils": 0, "max_airflow_lps": 100, "heat_w": 9000},
+        {"name": "Forge", "pupils": 0, "max_airflow_lps": 100, "heat_w": 20000}]}
+      `
+    expect run_command("- --supply 14", input: input)
+      == refused(3, "Pottery would pass 60 °C, which is too hot to work out its air")
+  })
+}
+
+test "a name with a mark of direction exits with 2" with scenarios {
+  with_tool(() => {
+    expect run_command("- --supply 14", input: one_room.replace("Room 1A", `1A\u200e`))
+      == refused(2, `"rooms[0].name": must be printable, and not blank`)
+  })
+}
+
 test "help is printed, and exits with 0" with scenarios {
   with_tool(() => {
     stdout = """

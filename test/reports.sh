@@ -1,18 +1,26 @@
 #!/bin/sh
-# Compares the built program's reports of whole days with the ones that the owner gave.
+# Compares the built program's whole reports, and its exit codes, with the ones in reports/.
 set -eu
-days=$(dirname "$0")/days
+reports=$(dirname "$0")/reports
 
 # Takes the expected report and exit code, and then the school and any options.
 check() {
   report=$1 expected=$2 school=$3
   shift 3
   code=0
-  "$PROGRAM" "$days/$school" "$@" > out || code=$?
-  diff "$days/$report" out
+  "$PROGRAM" "$reports/$school" "$@" > out || code=$?
+  diff "$reports/$report" out
   [ "$code" = "$expected" ] || { echo "$report: expected exit code $expected, not $code"; exit 1; }
 }
 
+# Schools without periods. The first is README.md's example.
+check example_school.txt 0 ../../examples/school.json
+check dry_weather_at_13.txt 0 dry_weather.json --supply 13
+check fog_at_12.txt 1 fog.json --supply 12
+check alike_rooms_at_13.txt 1 alike_rooms.json --supply 13
+
+# Whole days.
+check storm_at_12.txt 1 storm.json --supply 12
 check rain.txt 0 rain.json
 check rain_reset.txt 0 rain.json --reset
 check no_reheater.txt 1 no_reheater.json

@@ -19,7 +19,7 @@ pub fn best_held(periods: [Trials], temperatures: Size) -> Size? {
     }
   }
 
-  best_of(List.filled_by(temperatures, at => held_rank(periods, at)))
+  best_temperature(List.filled_by(temperatures, at => held_rank(periods, at)))
 }
 
 // Returns the temperature that's best for each period alone.
@@ -32,7 +32,8 @@ pub fn best_for_each(periods: [Trials]) -> List<Size> {
     if can_hold(periods, at) { day_score(periods, result) <= held_score(periods, at) }
   }
 
-  picks = periods.map(period => best_of(period.ranks) else panic("each period has some plan"))
+  picks =
+    periods.map(period => best_temperature(period.ranks) else panic("each period has some plan"))
   prove every at: Size {
     if can_hold(periods, at) { day_score(periods, picks) <= held_score(periods, at) }
   } by {
@@ -71,7 +72,7 @@ fn held_rank(periods: [Trials], at: Size) -> Rank? {
 }
 
 // On a tie, the coldest wins.
-fn best_of(ranks: [Rank?]) -> Size? {
+fn best_temperature(ranks: [Rank?]) -> Size? {
   claim if result is some(best) { best < ranks.size and ranks[best] is not none }
   claim every at in 0..ranks.size { is_preferred(ranks, result, at) }
 

@@ -89,7 +89,7 @@ pub fn best_schedule(school_day: Day, control: Control) -> Schedule {
   }
 
   best = choosing.best_held(trials, supplies.size) else fail Refusal.no_common_supply
-  plans = plans_at(school_day, List.filled(trials.size, supplies[best]))
+  plans = period_plans(school_day, List.filled(trials.size, supplies[best]))
   if_reset = if control is :hold_best { reset_plans(school_day, supplies, trials) } else { none }
   Schedule { day: school_day, held_c: supplies[best], plans, if_reset }
 }
@@ -98,7 +98,7 @@ fn reset_plans(school_day: Day, supplies: [Celsius], trials: [Trials]) -> List<P
   from school_day
   proved require trials.size == school_day.periods.size
 
-  plans_at(school_day, choosing.best_for_each(trials).map(best => supplies[best]))
+  period_plans(school_day, choosing.best_for_each(trials).map(best => supplies[best]))
 }
 
 // This stops at each period's first plan, so a duct that's too small is named without a long wait.
@@ -143,7 +143,7 @@ fn rank_at(site: School, supply_c: Celsius) -> Rank? {
 }
 
 // Takes a temperature for each period.
-fn plans_at(school_day: Day, chosen: [Celsius]) -> List<Plan> {
+fn period_plans(school_day: Day, chosen: [Celsius]) -> List<Plan> {
   from school_day
   proved require chosen.size == school_day.periods.size
   claim result.size == chosen.size

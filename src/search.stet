@@ -99,7 +99,7 @@ fn keep_better(edit best: Candidate?, take candidate: Candidate) {
   best = candidate
 }
 
-fn best_of(take candidates: List<Candidate>) -> Candidate? {
+fn best_candidate(take candidates: List<Candidate>) -> Candidate? {
   claim if result is some(best) {
     any tried in candidates { identical(tried, best) }
   }
@@ -129,7 +129,7 @@ pub fn best_plan(site: School, grid: Grid) -> Plan {
   // No plan that's tried beats the answer, and the school is only refused if none of them would do.
   claim every supply_c in grid.supplies {
     every share in grid.shares {
-      every tried in plans_at(site, Setting { supply_c, share }) {
+      every tried in candidates_at(site, Setting { supply_c, share }) {
         if succeeds {
           not tried.rank.beats(Rank.of(result))
         } else {
@@ -313,7 +313,7 @@ fn best_in_grid(site: School, grid: Grid) -> Candidate? {
 
   claim every supply_c in grid.supplies {
     every share in grid.shares {
-      every tried in plans_at(site, Setting { supply_c, share }) { is_as_good(result, tried) }
+      every tried in candidates_at(site, Setting { supply_c, share }) { is_as_good(result, tried) }
     }
   }
 
@@ -337,18 +337,18 @@ fn best_at_supply(site: School, supply_c: Celsius, shares: [Share]) -> Candidate
   }
 
   claim every share in shares {
-    every tried in plans_at(site, Setting { supply_c, share }) { is_as_good(result, tried) }
+    every tried in candidates_at(site, Setting { supply_c, share }) { is_as_good(result, tried) }
   }
 
   var best: Candidate? = none
   for at, share in shares {
     invariant every done in 0..at {
-      every tried in plans_at(site, Setting { supply_c, share: shares[done] }) {
+      every tried in candidates_at(site, Setting { supply_c, share: shares[done] }) {
         is_as_good(best, tried)
       }
     }
 
-    found = best_of(plans_at(site, Setting { supply_c, share }))
+    found = best_candidate(candidates_at(site, Setting { supply_c, share }))
     if found is some(candidate) { keep_better(edit best, candidate) }
   }
 
@@ -366,7 +366,7 @@ const max_rounds = 6
 
 // Returns the plans that are tried at one setting. There are none if a duct is too small to bring
 // its room's fresh air at this share, or there's no first plan.
-fn plans_at(site: School, setting: Setting) -> List<Candidate> {
+fn candidates_at(site: School, setting: Setting) -> List<Candidate> {
   claim every tried in result { tried.plan.site == site and tried.plan.setting == setting }
 
   // No plan that works is left out.
@@ -387,7 +387,7 @@ fn plans_at(site: School, setting: Setting) -> List<Candidate> {
     if wanted == latest.airflows { return plans }
     latest = circuit.balance(site, setting, wanted) catch _obstacle {
       plans += rationed_plans(site, setting, least, rooms, latest, total(wanted))
-      if best_of(plans) is some(best) { plans += bare_plans(site, setting, least, best) }
+      if best_candidate(plans) is some(best) { plans += bare_plans(site, setting, least, best) }
       break
     }
 

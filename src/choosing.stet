@@ -1,7 +1,7 @@
 // Chooses a day's supply temperatures, given how each period fares at each one. A temperature is
 // named by its position among those that were tried, with the coldest first.
+import ./ranking { Rank }
 import ./school { PeriodHours }
-import ./search { Rank }
 
 // One period's rank at each temperature, or none where it has no plan.
 pub data Trials { hours: PeriodHours, ranks: List<Rank?> }

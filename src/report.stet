@@ -8,9 +8,9 @@ import ./coil { Row }
 import ./comfort { Comfort, Reading }
 import ./day { Period }
 import ./fresh_air
+import ./ranking { Rank }
 import ./schedule { Schedule }
 import ./school { School }
-import ./search { Rank }
 import ./units { Airflow, Hundredths, Tenths, to_tenths }
 
 pub data RoomLine {

@@ -3,8 +3,9 @@ import parallel
 import ./choosing { Trials }
 import ./circuit { Plan }
 import ./day { Day, Period }
+import ./ranking { Rank }
 import ./school { School }
-import ./search { Grid, Rank }
+import ./search { Grid }
 import ./units { Celsius }
 
 pub type Control = hold_best | hold(Celsius) | reset

@@ -1,5 +1,6 @@
 import random
 import ./coil { Coil }
+import ./comfort { Reading }
 import ./samples { classroom, school_of }
 import ./school { Outdoor, Room }
 
@@ -118,26 +119,6 @@ test "no one setting beats the search over all of them" {
       if plan.setting.share == share { expect not Rank.of(plan).beats(rank) }
     }
   }
-}
-
-test "comfort comes first, then reheating, then electricity" {
-  rank = Rank {
-    overheats: false,
-    rooms_missed: 1,
-    distance: 5,
-    reheat_w: 100,
-    electricity_mw: 1000,
-  }
-
-  expect Rank { ..rank, rooms_missed: 0, distance: 9, reheat_w: 900, electricity_mw: 9000 }.beats(
-    rank
-  )
-
-  expect Rank { ..rank, distance: 4, reheat_w: 900, electricity_mw: 9000 }.beats(rank)
-  expect Rank { ..rank, reheat_w: 99, electricity_mw: 9000 }.beats(rank)
-  expect Rank { ..rank, electricity_mw: 999 }.beats(rank)
-  expect not rank.beats(rank)
-  expect rank.beats(Rank { ..rank, overheats: true, rooms_missed: 0 })
 }
 
 test "rooms with the same sun need no reheating" {

@@ -12,6 +12,10 @@ pub data Rank {
   electricity_mw: Int,
 }
 
+// What a change in one room adds to a rank's fields. Harms are compared by their fields in order,
+// so keep these in Rank's. Electricity is left out, since one room doesn't show it.
+pub data Harm is Ordered { overheats: Int, rooms_missed: Int, distance: Int, reheat_w: F64 }
+
 pub fn Rank.of(plan: Plan) -> Rank {
   claim result.overheats == any room in plan.state.rooms { room.air.temperature > 60.0 }
   claim result.rooms_missed

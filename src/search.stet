@@ -4,6 +4,7 @@ import ./air
 import ./circuit { Plan, Setting }
 import ./coil { Obstacle }
 import ./fresh_air { Share }
+import ./polishing
 import ./ranking { Candidate, Rank, best_candidate, is_as_good, keep_better }
 import ./rationing
 import ./school { Room, School }
@@ -82,7 +83,7 @@ pub fn best_plan(site: School, grid: Grid) -> Plan {
   }
 
   plan = if best_in_grid(site, grid) is some(best) {
-    polish(site, best).plan
+    polishing.polish(site, best).plan
   } else {
     last_resort(site, grid)
   }
@@ -92,121 +93,6 @@ pub fn best_plan(site: School, grid: Grid) -> Plan {
   }
 
   plan
-}
-
-// Each trial solves the whole loop, so a limit keeps the time in step with the number of rooms.
-// The more rooms there are, the less any one of them changes the supply.
-const max_trials = 2000
-
-// A room chooses its airflow for the supply as it stands, but another airflow may make the supply
-// drier or damper. So this moves one damper at a time, and keeps each move that betters the plan.
-// Air that helps in that way, or is the coil's last, goes to the first room that can take it. So
-// each round ends by trading air between rooms, which leaves the total as it is.
-fn polish(site: School, take start: Candidate) -> Candidate {
-  proved require start.plan.site == site
-  claim result.plan.site == site and result.plan.setting == start.plan.setting
-  claim result.rank == start.rank or result.rank.beats(start.rank)
-  claim every with_damper_moved(_, _, _, _) returned tried {
-    if tried is some(moved) { not moved.rank.beats(result.rank) }
-  }
-
-  claim every with_air_traded(_, _, _, _) returned tried {
-    if tried is some(traded) { not traded.rank.beats(result.rank) }
-  }
-
-  order = site.planning_order()
-  var best = start, trials = 0
-  loop {
-    before = best.rank
-    for at in order {
-      var stride: Int = best.plan.airflows[at]
-      while stride > 0 {
-        for change in [stride, -stride] {
-          if trials == max_trials { return best }
-          trials += 1
-          if with_damper_moved(site, best.plan, at, change) is some(moved)
-              and moved.rank.beats(best.rank) {
-            best = moved
-          }
-        }
-
-        stride /= 2
-      }
-    }
-
-    var litres: Int = best.plan.airflows.max() else panic("a school has a room")
-    while litres > 0 {
-      if trials == max_trials { return best }
-      trials += 1
-      if with_air_traded(site, best.plan, order, litres) is some(traded)
-          and traded.rank.beats(best.rank) {
-        best = traded
-      } else {
-        litres /= 2
-      }
-    }
-
-    if best.rank == before { return best }
-  }
-}
-
-// The move stops at the room's fresh air, or at its duct's size.
-fn with_damper_moved(site: School, plan: Plan, at: Size, change: Int) -> Candidate? {
-  from site
-  proved require plan.site == site
-  claim if result is some(moved) {
-    moved.plan.site == site and moved.plan.setting == plan.setting
-  }
-
-  var airflows = plan.airflows
-  airflows[at] = (airflows[at] + change).clamp(least_in(plan, at), site.rooms[at].max_airflow_lps)
-  Candidate(circuit.balance(site, plan.setting, airflows) catch _obstacle { return none })
-}
-
-// Moves air from the room that can best spare it to the one that can best use it.
-fn with_air_traded(site: School, plan: Plan, order: [Size], litres: Int) -> Candidate? {
-  from site
-  proved require plan.site == site
-  claim if result is some(traded) {
-    traded.plan.site == site and traded.plan.setting == plan.setting
-  }
-
-  giver = try best_room_for(plan, order, -litres)
-  taker = try best_room_for(plan, order.filter(at => at != giver), litres)
-  var airflows = plan.airflows
-  airflows[giver] = plan.airflows[giver] - litres
-  airflows[taker] = plan.airflows[taker] + litres
-  Candidate(circuit.balance(site, plan.setting, airflows) catch _obstacle { return none })
-}
-
-// Of these rooms, returns the one in which a change of airflow would do most good, or least harm.
-fn best_room_for(plan: Plan, rooms: [Size], change: Int) -> Size? {
-  claim if result is some(at) { can_change(plan, at, change) }
-
-  able = rooms.filter(at => can_change(plan, at, change))
-  able[try able.find_min_by(at => harm_of_change(plan, at, change))]
-}
-
-fn can_change(plan: Plan, at: Size, change: Int) -> Bool {
-  least_in(plan, at) <= plan.airflows[at] + change <= plan.site.rooms[at].max_airflow_lps
-}
-
-// What the change adds to each part of the rank, in its order, with the supply as it stands.
-fn harm_of_change(plan: Plan, at: Size, change: Int) -> (Int, Int, Int, F64) {
-  zone = Zone(plan.site, plan.site.rooms[at])
-  before = zone.choice(plan.state.supply, plan.airflows[at])
-  after = zone.choice(plan.state.supply, plan.airflows[at] + change)
-  (
-    Int(after.overheats) - Int(before.overheats),
-    Int(after.distance > 0) - Int(before.distance > 0),
-    after.distance - before.distance,
-    after.reheat_w - before.reheat_w,
-  )
-}
-
-fn least_in(plan: Plan, at: Size) -> Airflow {
-  fresh_air.least_airflow(plan.site.pupil, plan.site.rooms[at], plan.setting.share)
-    else panic("a plan's ducts carry its fresh air")
 }
 
 // The duct can't carry the room's fresh air, even with nothing but outdoor air.

@@ -3,6 +3,8 @@ import ./coil { Coil }
 import ./comfort { Reading }
 import ./samples { classroom, school_of }
 import ./school { Outdoor, Room }
+import ./units { Airflow }
+import ./zone { Zone }
 
 // A whole degree and ten points of share apart, to keep the tests quick.
 fn coarse_grid() -> Grid {

@@ -2,6 +2,7 @@
 import ./circuit { Plan }
 import ./fresh_air
 import ./ranking { Candidate, Harm }
+import ./room_order { planning_order }
 import ./school { School }
 import ./units { Airflow }
 import ./zone { Zone }
@@ -26,7 +27,7 @@ pub fn polish(site: School, take start: Candidate) -> Candidate {
     if tried is some(traded) { not traded.rank.beats(result.rank) }
   }
 
-  order = site.planning_order()
+  order = planning_order(site)
   var best = start, trials = 0
   loop {
     before = best.rank

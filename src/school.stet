@@ -55,28 +55,6 @@ pub data Room is Json {
   max_reheat_w: Watts? = none,  // none is a reheater of any size
 }
 
-// Returns the rooms' positions, in an order that doesn't depend on how they're listed. Whatever
-// takes rooms in turn, or settles a tie between them, has to go by this. The hottest come first,
-// since they can take more air without reheating it. A name only decides between alike rooms.
-pub fn School.planning_order(self) -> List<Size> {
-  claim result.size == @rooms.size
-  claim every at in 0..@rooms.size { result.has(at) }
-
-  List.filled_by(@rooms.size, at => Size(at)).sorted_by(at => {
-    room = @rooms[at]
-    (
-      -room.heat_w,
-      room.pupils,
-      room.max_airflow_lps,
-      room.walls_w_per_k,
-      room.leak_lps,
-      room.extra_fresh_air_lps,
-      room.max_reheat_w else -1,
-      room.name[..],
-    )
-  })
-}
-
 pub type Pupils = Int where 0 <= it <= 10_000
 pub type Conductance = Int where 0 <= it <= 100_000
 pub type ExtraAir = Tenths where 0 <= it <= 100_000

@@ -4,6 +4,7 @@ import ./circuit { Plan, Setting }
 import ./fresh_air { Share }
 import ./ranking { Candidate, best_candidate }
 import ./rationing
+import ./room_order { planning_order }
 import ./school { Room, School }
 import ./units { Airflow, total }
 import ./zone { Choices, Needs, Zone }
@@ -117,7 +118,7 @@ fn SettingSearch.rationed_plans(
     any tried in result { identical(tried.plan, plan) }
   }
 
-  order = @site.planning_order()
+  order = planning_order(@site)
   var plans = List<Candidate>(), rooms = first_choices
   var fits = fitted.airflow(), too_much = wanted
   while too_much - fits > max(fits / limit_precision, 1) {
@@ -151,7 +152,7 @@ fn SettingSearch.bare_plans(self, start: Candidate) -> List<Candidate> {
     any tried in result { identical(tried.plan, plan) }
   }
 
-  order = @site.planning_order()
+  order = planning_order(@site)
   var plans = List<Candidate>(), best = start.rank, supply = start.plan.state.supply, setbacks = 0
   while setbacks < max_setbacks {
     rooms = @room_needs(supply) else break

@@ -1,5 +1,6 @@
 // Improves the search's best plan, by small changes to its airflows at the same setting.
 import ./circuit { Plan }
+import ./damper { Choice }
 import ./fresh_air
 import ./ranking { Candidate, Harm }
 import ./room_order { planning_order }
@@ -107,8 +108,8 @@ fn can_change(plan: Plan, at: Size, change: Int) -> Bool {
 // This takes the supply as it stands.
 fn harm_of_change(plan: Plan, at: Size, change: Int) -> Harm {
   zone = Zone(plan.site, plan.site.rooms[at])
-  before = zone.choice(plan.state.supply, plan.airflows[at])
-  after = zone.choice(plan.state.supply, plan.airflows[at] + change)
+  before = Choice.of(zone, plan.state.supply, plan.airflows[at])
+  after = Choice.of(zone, plan.state.supply, plan.airflows[at] + change)
   Harm {
     overheats: Int(after.overheats) - Int(before.overheats),
     rooms_missed: Int(after.distance > 0) - Int(before.distance > 0),

@@ -1,7 +1,7 @@
 // Shares out the air that the coil can cool, when the rooms want more than that. Ties are settled
 // by `order`, which has each room's position once, and never by the positions themselves.
+import ./damper { Choice, Choices, Needs }
 import ./units { Airflow }
-import ./zone { Choice, Choices, Needs }
 
 // Picks one of each room's choices, for a total of at most `limit` L/s. Each room gets at least its
 // first choice, whatever the limit. The rest of the air goes to keep rooms from overheating, then

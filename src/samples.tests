@@ -2,6 +2,7 @@
 import ./coil { Coil }
 import ./school { Outdoor, Pupil, Room, RoomChange, School }
 import ./units
+import ./zone { Zone }
 
 pub fn classroom(name: Str, heat_w: units.Watts) -> Room {
   Room { name, pupils: 30, heat_w, max_airflow_lps: 800 }
@@ -16,5 +17,7 @@ pub fn school_of(rooms: school.Rooms) -> School {
     rooms,
   }
 }
+
+pub fn zone_of(room: Room) -> Zone { Zone(school_of([room]), room) }
 
 pub fn shut(name: Str) -> RoomChange { RoomChange { name, pupils: 0, shut: true } }

@@ -1,13 +1,14 @@
 // Finds the plans that are worth trying at one supply temperature and share of outdoor air.
 import ./air { Air }
 import ./circuit { Plan, Setting }
+import ./damper { Choices, Needs }
 import ./fresh_air { Share }
 import ./ranking { Candidate, best_candidate }
 import ./rationing
 import ./room_order { planning_order }
 import ./school { Room, School }
 import ./units { Airflow, total }
-import ./zone { Choices, Needs, Zone }
+import ./zone { Zone }
 
 // What stays the same while airflows are tried at one setting. `least` has the least airflow that
 // brings each room its fresh air.
@@ -172,7 +173,7 @@ fn SettingSearch.room_choices(self, supply: Air) -> List<Choices> {
 
   List.filled_by(@site.rooms.size, at => {
     room = @site.rooms[at]
-    Zone(@site, room).choices(supply, @least[at], room.max_airflow_lps)
+    damper.choices_for(Zone(@site, room), supply, @least[at], room.max_airflow_lps)
   })
 }
 
@@ -188,7 +189,7 @@ fn SettingSearch.room_needs(self, supply: Air) -> List<Needs>? {
 
   var rooms = List<Needs>()
   for at, room in @site.rooms {
-    rooms.push(try Zone(@site, room).needs(supply, @least[at], room.max_airflow_lps))
+    rooms.push(try damper.needs_of(Zone(@site, room), supply, @least[at], room.max_airflow_lps))
   }
 
   rooms

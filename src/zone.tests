@@ -1,7 +1,6 @@
-import ./samples { classroom, school_of }
+import ./comfort { Reading }
+import ./samples { classroom, school_of, zone_of }
 import ./units { Celsius, Percent }
-
-fn zone_of(room: Room) -> Zone { Zone(school_of([room]), room) }
 
 const supply = Air.at_humidity(14.0, 0.95)
 
@@ -69,13 +68,6 @@ test "a saturated room's reheater allows for the heat that condensing gives off"
   expect condition.air.temperature.is_near(26.0, 1e-9)
 }
 
-test "the damper opens just far enough for a sunny room, and least for a shaded one" {
-  // 5800 W needs 391.3 L/s to stay within 12.05 K of the supply, and so to read 26.0 °C.
-  expect zone_of(classroom("1A", 4000)).choices(supply, 240, 800).last()?.airflow == 392
-  expect zone_of(classroom("1A", 0)).choices(supply, 240, 800).last()?.airflow == 240
-  expect zone_of(classroom("1A", 40_000)).choices(supply, 241, 800).last()?.airflow == 800
-}
-
 test "a reheater keeps to its size, and never makes a room too warm" (
   room: Room,
   temperature: Celsius,
@@ -87,22 +79,4 @@ test "a reheater keeps to its size, and never makes a room too warm" (
   expect condition.reheat_w >= 0.0
   if room.max_reheat_w is some(limit) { expect condition.reheat_w <= F64(limit) }
   if condition.reheat_w > 0.0 { expect condition.air.temperature <= 26.0 + 1e-6 }
-}
-
-type Pupils = Int where 0 <= it <= 40
-type Heat = Int where 20 <= it <= 6000
-
-test "a room gets the least whole airflow that suits it without reheating, on any duct" (
-  pupils: Pupils,
-  heat_w: Heat,
-  most: Airflow,
-) {
-  zone = zone_of(Room { name: "1A", pupils, heat_w, max_airflow_lps: most })
-  for airflow in 1..=min(most, 1000) {
-    condition = zone.condition(supply, airflow)
-    if condition.reheat_w == 0.0 and Comfort {}.faults(Reading.of(condition.air)).is_empty() {
-      expect zone.choices(supply, 1, most).last()?.airflow == airflow
-      break
-    }
-  }
 }

@@ -152,23 +152,24 @@ spec fn Choice.improves_on(self, start: Choice) -> Bool {
 }
 
 // The least air that keeps a room from overheating, and the least that makes it comfortable.
-pub data Needs { safe: Airflow, comfortable: Airflow? }
+pub data Needs { not_overheating: Airflow, comfortable: Airflow? }
 
 // Returns none if the room overheats on both its least air and its most.
 pub fn needs_of(zone: Zone, supply: Air, least: Airflow, most: Airflow) -> Needs? {
   require least <= most
   claim (result is not none)
-    == (meets(zone, :safety, supply, least) or meets(zone, :safety, supply, most))
+    == (meets(zone, :not_overheating, supply, least) or meets(zone, :not_overheating, supply, most))
   claim if result is some(needs) {
-    least <= needs.safe <= most and just_meets(zone, :safety, supply, least, needs.safe)
+    least <= needs.not_overheating <= most
+      and just_meets(zone, :not_overheating, supply, least, needs.not_overheating)
   }
 
   claim if result is some(needs) and needs.comfortable is some(airflow) {
-    least <= airflow <= most and just_meets(zone, :comfort, supply, least, airflow)
+    least <= airflow <= most and just_meets(zone, :comfortable, supply, least, airflow)
   }
 
-  safe = try least_for(zone, :safety, supply, least, most)
-  Needs { safe, comfortable: least_for_comfort(zone, supply, least, most) }
+  not_overheating = try least_for(zone, :not_overheating, supply, least, most)
+  Needs { not_overheating, comfortable: least_for_comfort(zone, supply, least, most) }
 }
 
 // A room can be just dry enough at the top of its range, and too damp on a litre more. So the steps
@@ -176,50 +177,51 @@ pub fn needs_of(zone: Zone, supply: Air, least: Airflow, most: Airflow) -> Needs
 fn least_for_comfort(zone: Zone, supply: Air, least: Airflow, most: Airflow) -> Airflow? {
   proved require least <= most
   claim if result is some(airflow) {
-    least <= airflow <= most and just_meets(zone, :comfort, supply, least, airflow)
+    least <= airflow <= most and just_meets(zone, :comfortable, supply, least, airflow)
   }
 
-  cool = try least_for(zone, :coolness, supply, least, most)
+  cool = try least_for(zone, :not_too_warm, supply, least, most)
   choices = choices_for(zone, supply, cool, most)
   step = try choices.first_where(choice => choice.distance == 0)
-  least_for(zone, :comfort, supply, cool, step.airflow)
+  least_for(zone, :comfortable, supply, cool, step.airflow)
 }
 
-type Need = safety | coolness | comfort
+// What an airflow is sought for. None of these is met while the room overheats.
+type Goal = not_overheating | not_too_warm | comfortable
 
-fn meets(zone: Zone, need: Need, supply: Air, airflow: Airflow) -> Bool {
+fn meets(zone: Zone, goal: Goal, supply: Air, airflow: Airflow) -> Bool {
   condition = zone.condition(supply, airflow)
-  not condition.overheats() and match need {
-    :safety => true
-    :coolness => Reading.of(condition.air).temperature <= zone.comfort.max_c
-    :comfort => zone.comfort.distance(Reading.of(condition.air)) == 0
+  not condition.overheats() and match goal {
+    :not_overheating => true
+    :not_too_warm => Reading.of(condition.air).temperature <= zone.comfort.max_c
+    :comfortable => zone.comfort.distance(Reading.of(condition.air)) == 0
   }
 }
 
-// This airflow meets the need, and a litre less wouldn't, or isn't allowed.
-spec fn just_meets(zone: Zone, need: Need, supply: Air, least: Airflow, airflow: Airflow) -> Bool {
-  meets(zone, need, supply, airflow)
-    and (airflow <= least or not meets(zone, need, supply, airflow - 1))
+// This airflow meets the goal, and a litre less wouldn't, or isn't allowed.
+spec fn just_meets(zone: Zone, goal: Goal, supply: Air, least: Airflow, airflow: Airflow) -> Bool {
+  meets(zone, goal, supply, airflow)
+    and (airflow <= least or not meets(zone, goal, supply, airflow - 1))
 }
 
-// Finds, by halves, the airflow at which the need comes to be met.
-fn least_for(zone: Zone, need: Need, supply: Air, least: Airflow, most: Airflow) -> Airflow? {
+// Finds, by halves, the airflow at which the goal comes to be met.
+fn least_for(zone: Zone, goal: Goal, supply: Air, least: Airflow, most: Airflow) -> Airflow? {
   proved require least <= most
   claim (result is not none)
-    == (meets(zone, need, supply, least) or meets(zone, need, supply, most))
+    == (meets(zone, goal, supply, least) or meets(zone, goal, supply, most))
   claim if result is some(airflow) {
-    least <= airflow <= most and just_meets(zone, need, supply, least, airflow)
+    least <= airflow <= most and just_meets(zone, goal, supply, least, airflow)
   }
 
-  if meets(zone, need, supply, least) { return least }
-  if not meets(zone, need, supply, most) { return none }
+  if meets(zone, goal, supply, least) { return least }
+  if not meets(zone, goal, supply, most) { return none }
 
   var short = least, enough = most
   while enough - short > 1 {
-    invariant meets(zone, need, supply, enough) and not meets(zone, need, supply, short)
+    invariant meets(zone, goal, supply, enough) and not meets(zone, goal, supply, short)
 
     middle = Airflow((short + enough) / 2)
-    if meets(zone, need, supply, middle) { enough = middle } else { short = middle }
+    if meets(zone, goal, supply, middle) { enough = middle } else { short = middle }
   }
 
   enough

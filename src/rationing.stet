@@ -37,7 +37,7 @@ pub fn share_out(rooms: [Choices], order: [Size], limit: Int) -> List<Airflow> {
 pub fn bare_airflows(rooms: [Needs], order: [Size], suited: Size) -> List<Airflow>? {
   claim if result is some(airflows) {
     airflows.size == rooms.size and every at, needs in rooms {
-      airflows[at] == needs.safe or needs.comfortable == airflows[at]
+      airflows[at] == needs.not_overheating or needs.comfortable == airflows[at]
     }
   }
 
@@ -47,9 +47,9 @@ pub fn bare_airflows(rooms: [Needs], order: [Size], suited: Size) -> List<Airflo
   }
 
   if extras.size < suited { return none }
-  extras.sort_by(((room, airflow)) => airflow - rooms[room].safe)
+  extras.sort_by(((room, airflow)) => airflow - rooms[room].not_overheating)
 
-  var airflows = rooms.map(needs => needs.safe)
+  var airflows = rooms.map(needs => needs.not_overheating)
   for (room, airflow) in extras[..suited] { airflows[room] = airflow }
   airflows
 }
@@ -84,7 +84,7 @@ fn Ration.shortfall(self) -> (Int, F64) {
   (picked.sum(choice => choice.distance), picked.sum(choice => choice.reheat_w))
 }
 
-// Each room's least move that would meet a need, with the cheapest first.
+// Each room's least move that would meet a goal, with the cheapest first.
 fn Ration.upgrades_to(self, is_met: fn(Choice) -> Bool) -> List<Upgrade> {
   var upgrades = List<Upgrade>()
   for room in @order {

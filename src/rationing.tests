@@ -95,10 +95,10 @@ test "of rooms that need about the same air, those that gain most are made comfo
 
 test "bare airflows suit the rooms that need least extra, and give the others none" {
   rooms = [
-    Needs { safe: 180, comfortable: 200 },
-    Needs { safe: 7, comfortable: 40 },
-    Needs { safe: 5, comfortable: none },
-    Needs { safe: 300, comfortable: 300 },
+    Needs { not_overheating: 180, comfortable: 200 },
+    Needs { not_overheating: 7, comfortable: 40 },
+    Needs { not_overheating: 5, comfortable: none },
+    Needs { not_overheating: 300, comfortable: 300 },
   ]
   expect bare_airflows(rooms, [0, 1, 2, 3], each(0, 1)) == [180, 7, 5, 300]
   expect bare_airflows(rooms, [0, 1, 2, 3], 2) == [200, 7, 5, 300]
@@ -111,7 +111,7 @@ test "a tie goes to the room that's first in the order, wherever it's listed" {
   expect share_out([alike, alike], [0, 1], 300) == [200, 100]
   expect share_out([alike, alike], [1, 0], 300) == [100, 200]
 
-  needs = Needs { safe: 100, comfortable: 200 }
+  needs = Needs { not_overheating: 100, comfortable: 200 }
   expect bare_airflows([needs, needs], [0, 1], 1) == [200, 100]
   expect bare_airflows([needs, needs], [1, 0], 1) == [100, 200]
 }

@@ -180,7 +180,7 @@ fn SettingSearch.room_choices(self, supply: Air) -> List<Choices> {
 fn SettingSearch.room_needs(self, supply: Air) -> List<Needs>? {
   claim if result is some(rooms) {
     rooms.size == @site.rooms.size and every at, room in @site.rooms {
-      is_allowed(@site, room, @setting.share, rooms[at].safe)
+      is_allowed(@site, room, @setting.share, rooms[at].not_overheating)
         and if rooms[at].comfortable is some(airflow) {
           is_allowed(@site, room, @setting.share, airflow)
         }

@@ -40,6 +40,7 @@ pub ShutError is Shown {
 
 pub fn Day.new(site: School, entries: PeriodEntries) -> Day {
   from site
+  proved require every entry in entries { entry.lists_no_room_twice() }
   claim succeeds == every entry in entries { Period(site, entry) succeeds }
   claim if succeeds { result.site == site and result.periods.size == entries.size }
 
@@ -52,6 +53,7 @@ pub fn Day.new(site: School, entries: PeriodEntries) -> Day {
 }
 
 fn Period.new(site: School, entry: PeriodEntry) -> Period {
+  proved require entry.lists_no_room_twice()
   claim if succeeds { result.name == entry.name and result.hours == entry.hours }
   claim if succeeds {
     result.site
@@ -81,7 +83,7 @@ fn Period.new(site: School, entry: PeriodEntry) -> Period {
   // No pupil is left in a room that gets no air.
   claim if succeeds {
     every at, room in site.rooms {
-      result.open_rooms.has(at) or changed_room(room, entry.rooms).pupils == 0
+      result.open_rooms.has(at) or RoomInPeriod(room, entry).room.pupils == 0
     }
   }
 
@@ -90,50 +92,53 @@ fn Period.new(site: School, entry: PeriodEntry) -> Period {
   claim if fails :every_room(period) { period == entry.name }
   claim if fails :has_pupils(period, name) {
     period == entry.name and any room in site.rooms {
-      room.name == name and shuts(entry.rooms, room) and changed_room(room, entry.rooms).pupils > 0
+      room.name == name and shuts(entry.rooms, room) and RoomInPeriod(room, entry).room.pupils > 0
     }
   }
 
+  rooms = site.rooms.map(room => RoomInPeriod(room, entry))
+  prove every at, room in site.rooms { rooms[at] == RoomInPeriod(room, entry) }
   var open_rooms = List<Size>()
-  for at, room in site.rooms {
-    if not is_shut(room, entry.rooms) { open_rooms.push(at) }
+  for at, now in rooms {
+    invariant every done in 0..at { open_rooms.has(done) == not rooms[done].is_shut }
+
+    if not now.is_shut { open_rooms.push(at) }
   }
 
   if open_rooms.is_empty() { fail ShutError.every_room(entry.name) }
-  for room in site.rooms {
-    if is_shut(room, entry.rooms) and changed_room(room, entry.rooms).pupils > 0 {
-      fail ShutError.has_pupils(entry.name, room.name)
-    }
+  for now in rooms {
+    if now.is_shut and now.room.pupils > 0 { fail ShutError.has_pupils(entry.name, now.room.name) }
   }
 
   during = School {
     ..site,
     outdoor: entry.outdoor else site.outdoor,
-    rooms: open_rooms.map(at => changed_room(site.rooms[at], entry.rooms)),
+    rooms: open_rooms.map(at => rooms[at].room),
     periods: none,
   }
 
   Period { name: entry.name, hours: entry.hours, site: during, open_rooms }
 }
 
-fn is_shut(room: Room, changes: [RoomChange]) -> Bool {
-  claim result == shuts(changes, room)
+// One of the school's rooms, as a period has it.
+data RoomInPeriod { room: Room, is_shut: Bool }
 
-  key = name_key(room.name)
-  changes.any(change => change.shut and name_key(change.name) == key)
-}
+fn RoomInPeriod.new(usual: Room, entry: PeriodEntry) -> RoomInPeriod {
+  proved require entry.lists_no_room_twice()
+  claim result.is_shut == shuts(entry.rooms, usual)
+  claim is_changed_by(entry.rooms, usual, result.room)
 
-fn changed_room(room: Room, changes: [RoomChange]) -> Room {
-  claim is_changed_by(changes, room, result)
-
-  key = name_key(room.name)
-  change = changes.first_where(change => name_key(change.name) == key) else return room
-  Room {
-    ..room,
-    pupils: change.pupils else room.pupils,
-    heat_w: change.heat_w else room.heat_w,
-    leak_lps: change.leak_lps else room.leak_lps,
+  key = name_key(usual.name)
+  change = entry.rooms.first_where(change => name_key(change.name) == key)
+    else return RoomInPeriod { room: usual, is_shut: false }
+  room = Room {
+    ..usual,
+    pupils: change.pupils else usual.pupils,
+    heat_w: change.heat_w else usual.heat_w,
+    leak_lps: change.leak_lps else usual.leak_lps,
   }
+
+  RoomInPeriod { room, is_shut: change.shut }
 }
 
 // The room has just the values that a change in its name gives it, and is as it was if there's

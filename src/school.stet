@@ -85,6 +85,14 @@ pub data PeriodEntry is Json {
   rooms: List<RoomChange> = [],
 }
 
+pub spec fn PeriodEntry.lists_no_room_twice(self) -> Bool {
+  every later in 0..@rooms.size {
+    every earlier in 0..later {
+      name_key(@rooms[earlier].name) != name_key(@rooms[later].name)
+    }
+  }
+}
+
 pub data RoomChange is Json {
   name: Name,
   pupils: Pupils? = none,
@@ -117,6 +125,10 @@ pub NameError is Shown {
 }
 
 pub fn read(source: [u8]) -> School {
+  claim if succeeds and result.periods is some(periods) {
+    every period in periods { period.lists_no_room_twice() }
+  }
+
   school = json.decode_strict<School>(source)
   var names = Set<Text>()
   for room in school.rooms {
@@ -128,6 +140,10 @@ pub fn read(source: [u8]) -> School {
 }
 
 fn check_names(periods: [PeriodEntry], room_keys: Set<Text>) {
+  claim if succeeds {
+    every period in periods { period.lists_no_room_twice() }
+  }
+
   var names = Set<Text>()
   for period in periods {
     if not names.add(name_key(period.name)) { fail NameError.repeated_period(period.name) }

@@ -3,11 +3,12 @@ import cli
 import io
 import system
 import ./air
+import ./control { Control }
 import ./day { Day }
 import ./report { Report }
-import ./schedule { Control }
+import ./schedule
 import ./school { School }
-import ./search { Grid, Refusal }
+import ./search { Refusal }
 import ./units { Celsius }
 
 // Finds the supply air that keeps a school's rooms comfortable with the least reheating.
@@ -29,9 +30,9 @@ table Exit     | code: u8 {
 
 fn main() -> u8 {
   // The school that was read is answered, as a day if it has periods, and as the options ask.
-  claim before answer_moment(answered, supply) {
+  claim before answer_moment(answered, control) {
     (any school.read(_) returned site { site == answered and site.periods is none })
-      and any cli.read<Options>(_, _, _, _, _) returned options { supply == options.supply }
+      and any cli.read<Options>(_, _, _, _, _) returned options { control == options.control() }
   }
 
   claim before answer_day(answered, control) {
@@ -74,7 +75,7 @@ fn main() -> u8 {
     return stop(:bad_input, "{e}")
   }
 
-  entries = site.periods else return answer_moment(site, options.supply)
+  entries = site.periods else return answer_moment(site, options.control())
   school_day = Day(site, entries) catch e { return stop(:bad_input, "{e}") }
   answer_day(school_day, options.control())
 }
@@ -86,13 +87,10 @@ fn Options.control(self) -> Control {
   if @supply is some(supply_c) { :hold(supply_c) } else if @reset { :reset } else { :hold_best }
 }
 
-fn answer_moment(site: School, supply: Celsius?) -> u8 {
+fn answer_moment(site: School, control: Control) -> u8 {
   // The school is searched, over the full grid unless one supply was asked for.
   claim search.best_plan called
-  claim before search.best_plan(searched, grid) {
-    searched == site
-      and grid == if supply is some(supply_c) { Grid.at_supply(supply_c) } else { Grid.full(site) }
-  }
+  claim before search.best_plan(searched, grid) { searched == site and grid == control.grid(site) }
 
   // All that's written is the report of the plan that was found, and the exit code is its verdict.
   claim after search.best_plan(_, _) returned _ { io.write_stdout called }
@@ -106,7 +104,7 @@ fn answer_moment(site: School, supply: Celsius?) -> u8 {
 
   claim if search.best_plan failed _ { result == 3 }
 
-  grid = if supply is some(supply_c) { Grid.at_supply(supply_c) } else { Grid.full(site) }
+  grid = control.grid(site)
   plan = search.best_plan(site, grid) catch refusal { return stop(:no_plan, explain(refusal)) }
   write_report(Report.of(plan))
 }

@@ -1,5 +1,6 @@
 import ./circuit { Setting }
 import ./coil { Coil }
+import ./control { Control }
 import ./day { Day }
 import ./samples { classroom, school_of, shut }
 import ./school { Outdoor, PeriodEntry, Plant, Pupil, Room, RoomChange }
@@ -295,7 +296,7 @@ test "a period with shut rooms reads as a school without them, but for one line"
   changes = names.lower_ascii().split(',').map(name => shut(name)).reversed()
   left = rooms.filter(room => not names.contains(room.name))
 
-  control = each(schedule.Control.hold_best, :hold(15), :reset)
+  control = each(Control.hold_best, :hold(15), :reset)
   club = PeriodEntry { name: "Club", hours: 2 }
   with_shut = Day(school_of(copy rooms), [PeriodEntry { ..club, rooms: changes }])
   report = Report.of_day(schedule.best_schedule(with_shut, control))

@@ -2,22 +2,12 @@
 import parallel
 import ./choosing { Trials }
 import ./circuit { Plan }
+import ./control { Control }
 import ./day { Day, Period }
 import ./ranking { Rank }
 import ./school { School }
 import ./search { Grid }
 import ./units { Celsius }
-
-pub type Control = hold_best | hold(Celsius) | reset
-
-fn Control.supplies(self, school_day: Day) -> List<Celsius> {
-  claim result == if self is :hold(supply_c) { [supply_c] } else { school_day.supplies() }
-
-  match self {
-    :hold(supply_c) => [supply_c]
-    :hold_best | :reset => school_day.supplies()
-  }
-}
 
 // A plan for each of a day's periods. `held_c` is none if the supply is reset. If the search chose
 // the temperature to hold, `if_reset` has the plans that resetting would give instead.
@@ -172,7 +162,6 @@ fn plan_at(site: School, supply_c: Celsius) -> Plan? {
 
 // Returns what the engineer would be told if this period were the whole school.
 fn refusal_alone(site: School, control: Control) -> search.Refusal {
-  grid = if control is :hold(supply_c) { Grid.at_supply(supply_c) } else { Grid.full(site) }
-  _ = search.best_plan(site, grid) catch refusal { return refusal }
+  _ = search.best_plan(site, control.grid(site)) catch refusal { return refusal }
   panic("a grid's best plan is also the best at its own temperature, and each of those was tried")
 }

@@ -28,20 +28,23 @@ pub spec fn suits_every_period(found: Schedule) -> Bool {
 }
 
 fn control_line(found: Schedule) -> Text {
-  held_c = found.held_c else return "Reset the supply for each period.\n"
-  "Hold the supply at {held_c} °C off the coil all day.\n"
+  match found.supply {
+    :hold_best(held_c, _) | :hold(held_c) =>
+      "Hold the supply at {held_c} °C off the coil all day.\n"
+    :reset => "Reset the supply for each period.\n"
+  }
 }
 
 // Returns the line that says what --reset would gain, or nothing if that isn't enough to mention.
 fn reset_line(found: Schedule) -> Text {
-  claim if found.if_reset is some(plans) {
+  claim if found.supply is :hold_best(_, plans) {
     result
       == comparison(Totals.of(found.day.periods, plans), Totals.of(found.day.periods, found.plans))
   } else {
     result == ""
   }
 
-  plans = found.if_reset else return ""
+  :hold_best(_, plans) = found.supply else return ""
   comparison(Totals.of(found.day.periods, plans), Totals.of(found.day.periods, found.plans))
 }
 

@@ -9,24 +9,43 @@ import ./school { School }
 import ./search { Grid }
 import ./units { Celsius }
 
-// A plan for each of a day's periods. `held_c` is none if the supply is reset. If the search chose
-// the temperature to hold, `if_reset` has the plans that resetting would give instead.
+// What came of each case of `Control`. If the search chose the temperature to hold, `reset_plans`
+// are the ones that resetting would give instead.
+pub type Supply =
+  | hold_best(held_c: Celsius, reset_plans: List<Plan>)
+  | hold(held_c: Celsius)
+  | reset
+
+pub spec fn Supply.control(self) -> Control {
+  match self {
+    :hold_best(_, _) => :hold_best
+    :hold(held_c) => :hold(held_c)
+    :reset => :reset
+  }
+}
+
+// A plan for each of a day's periods.
 pub type Schedule {
   pub readonly day: read Day,
-  pub readonly held_c: Celsius?,
+  pub readonly supply: Supply,
   pub readonly plans: List<Plan>,
-  pub readonly if_reset: List<Plan>?,
 }
-  claim @plans.size == @day.periods.size
-  claim every at, plan in @plans { plan.site == @day.periods[at].site }
-  claim every plan in @plans { @held_c is none or @held_c == plan.setting.supply_c }
-  claim if @if_reset is some(others) { @held_c is not none and others.size == @day.periods.size }
+  claim are_plans_for(@day, @plans)
+  claim if @supply is :hold_best(held_c, _) | :hold(held_c) {
+    every plan in @plans { plan.setting.supply_c == held_c }
+  }
+  claim if @supply is :hold_best(_, others) { are_plans_for(@day, others) }
+
+spec fn are_plans_for(school_day: Day, plans: [Plan]) -> Bool {
+  plans.size == school_day.periods.size
+    and every at, plan in plans { plan.site == school_day.periods[at].site }
+}
 
 pub type Refusal = no_plan(period: Text, reason: search.Refusal) | no_common_supply
 
 pub fn best_schedule(school_day: Day, control: Control) -> Schedule {
   claim if succeeds {
-    result.day == school_day and (result.held_c is none) == (control is :reset)
+    result.day == school_day and result.supply.control() == control
   }
 
   // Each plan is what --supply gives for that period alone, at the temperature that was chosen.
@@ -37,7 +56,7 @@ pub fn best_schedule(school_day: Day, control: Control) -> Schedule {
   }
 
   spec tried = control.supplies(school_day)
-  claim if succeeds and result.held_c is some(held_c) {
+  claim if succeeds and result.supply is :hold_best(held_c, _) | :hold(held_c) {
     choosing.best_held(survey(school_day, tried), tried.size) is some(best)
       and held_c == tried[best]
   }
@@ -48,13 +67,12 @@ pub fn best_schedule(school_day: Day, control: Control) -> Schedule {
     }
   }
 
-  // A day that's held at its best comes with just the plans that --reset gives, and no other does.
-  claim if succeeds { (result.if_reset is not none) == (control is :hold_best) }
+  // A day that's held at its best comes with just the plans that --reset gives.
   claim if succeeds and control is :reset {
     identical(result.plans, reset_plans(school_day, tried, survey(school_day, tried)))
   }
 
-  claim if succeeds and result.if_reset is some(others) {
+  claim if succeeds and result.supply is :hold_best(_, others) {
     identical(others, reset_plans(school_day, tried, survey(school_day, tried)))
   }
 
@@ -76,13 +94,19 @@ pub fn best_schedule(school_day: Day, control: Control) -> Schedule {
   trials = survey(school_day, supplies)
   if control is :reset {
     plans = reset_plans(school_day, supplies, trials)
-    return Schedule { day: school_day, held_c: none, plans, if_reset: none }
+    return Schedule { day: school_day, supply: :reset, plans }
   }
 
   best = choosing.best_held(trials, supplies.size) else fail Refusal.no_common_supply
-  plans = period_plans(school_day, List.filled(trials.size, supplies[best]))
-  if_reset = if control is :hold_best { reset_plans(school_day, supplies, trials) } else { none }
-  Schedule { day: school_day, held_c: supplies[best], plans, if_reset }
+  held_c = supplies[best]
+  plans = period_plans(school_day, List.filled(trials.size, held_c))
+  supply: Supply = if control is :hold_best {
+    :hold_best(held_c, reset_plans(school_day, supplies, trials))
+  } else {
+    :hold(held_c)
+  }
+
+  Schedule { day: school_day, supply, plans }
 }
 
 fn reset_plans(school_day: Day, supplies: [Celsius], trials: [Trials]) -> List<Plan> {

@@ -75,10 +75,11 @@ test "a day is held or reset just as it would be by hand" (sun: HalfKilowatts, s
   periods = school_day.periods
   (best, held_c) = best_by_hand(periods, 27)
   held = best_schedule(school_day, :hold_best)
-  expect held.held_c == held_c and measures(periods, held.plans) == best
+  expect held.supply is :hold_best(supply_c, _) and supply_c == held_c
+  expect measures(periods, held.plans) == best
 
   reset = best_schedule(school_day, :reset)
-  expect reset.held_c is none and measures(periods, reset.plans) <= best
+  expect reset.supply is :reset and measures(periods, reset.plans) <= best
   for at, plan in reset.plans {
     expect plan.setting.supply_c == best_by_hand(periods[at..at + 1], 27).1
   }

@@ -9,16 +9,16 @@ pub fn Report.of_day(found: Schedule) -> Report {
     == "{control_line(found)}{reset_line(found)}\n"
       + "{period_table(found).text()}\n"
       + "{day_comfort_list(found)}\n"
-      + "{day_water_table(found)}\n"
-      + day_energy_table(found)
+      + "{water_table(:whole_day(found))}\n"
+      + energy_table(:whole_day(found))
       + period_sections(found)
 
   sections: List<Text> = [
     control_line(found) + reset_line(found),
     period_table(found).text(),
     day_comfort_list(found),
-    day_water_table(found),
-    day_energy_table(found) + period_sections(found),
+    water_table(:whole_day(found)),
+    energy_table(:whole_day(found)) + period_sections(found),
   ]
   Report { text: sections.join("\n"), is_comfortable: day_misses(found).is_empty() }
 }
@@ -204,49 +204,6 @@ fn day_miss_line(found: Schedule, room: Size) -> Text {
 
   "  {found.day.site.rooms[room].name}: {phrases.join("; ")} ({hours} hours)\n"
 }
-
-fn day_water_table(found: Schedule) -> Text {
-  var rows: List<List<Text>> = [
-    total_cells(found, "Drained from the coil", plan => litres_per_hour(plan.coil_water())),
-  ]
-  if found.plans.any(plan => plan.fog_water() > 0.0) {
-    rows.push(
-      total_cells(found, "Drained from the mixing box", plan => litres_per_hour(plan.fog_water()))
-    )
-  }
-
-  if found.plans.any(plan => plan.room_water() > 0.0) {
-    rows.push(
-      total_cells(found, "Condensed in the rooms", plan => litres_per_hour(plan.room_water()))
-    )
-  }
-
-  Table { headings: ["Water", "L/day"], rows }.text()
-}
-
-fn day_energy_table(found: Schedule) -> Text {
-  Table {
-    headings: ["Electricity", "kWh/day"],
-    rows: [
-      total_cells(found, "Chiller", plan => plan.chiller_w() / 1000.0),
-      total_cells(found, "Fan", plan => plan.fan_w() / 1000.0),
-      total_cells(found, "Reheat", plan => plan.reheat_w() / 1000.0),
-      total_cells(found, "Total", plan => total_kw(plan)),
-    ],
-  }.text() + "A day is {found.day.periods.sum(period => Tenths(period.hours))} hours.\n"
-}
-
-fn total_cells(found: Schedule, name: Str, per_hour: fn(Plan) -> F64) -> List<Text> {
-  [name, "{day_total(found.day.periods, found.plans, per_hour)}"]
-}
-
-fn day_total(periods: [Period], plans: [Plan], per_hour: fn(Plan) -> F64) -> Hundredths {
-  var total = 0.0
-  for at, period in periods { total += per_hour(plans[at]) * F64(period.hours) }
-  Hundredths.units(units.to_whole(100.0 * total))
-}
-
-fn total_kw(plan: Plan) -> F64 { plan.electricity_w() / 1000.0 }
 
 fn period_sections(found: Schedule) -> Text {
   claim result.bytes == range_list(0, found.plans.size).flat_map(at => {

@@ -1,5 +1,5 @@
 // Turns a plan into the text that the engineer reads.
-part day_report
+part day_report, usage_report
 
 import unicode
 import ./air { Air }
@@ -78,8 +78,8 @@ pub fn Report.of(plan: Plan) -> Report {
       + "{comfort_list(plan.site.comfort, room_lines(plan))}\n"
       + "{air_table(plan).text()}\n"
       + "{coil_table(plan.state.cooling.rows).text()}{chilled_water_line(plan)}\n"
-      + "{water_table(plan)}\n"
-      + energy_table(plan)
+      + "{water_table(:moment(plan))}\n"
+      + energy_table(:moment(plan))
 
   lines = room_lines(plan)
   prove every at, line in lines { line.reading == Reading.of(plan.state.rooms[at].air) }
@@ -89,8 +89,8 @@ pub fn Report.of(plan: Plan) -> Report {
     comfort_list(plan.site.comfort, lines),
     air_table(plan).text(),
     coil_table(plan.state.cooling.rows).text() + chilled_water_line(plan),
-    water_table(plan),
-    energy_table(plan),
+    water_table(:moment(plan)),
+    energy_table(:moment(plan)),
   ]
   Report { text: sections.join("\n"), is_comfortable: misses(plan.site.comfort, lines).is_empty() }
 }
@@ -224,38 +224,6 @@ fn row_cells(number: Int, row: Row) -> List<Text> {
     "{leaving.humidity}",
     amount(litres_per_hour(row.drained())),
   ]
-}
-
-// Water only condenses in the mixing box or a room if its air is saturated, which is rare.
-fn water_table(plan: Plan) -> Text {
-  var rows: List<List<Text>> = [
-    rate_cells(plan, "Drained from the coil", litres_per_hour(plan.coil_water())),
-  ]
-  if plan.fog_water() > 0.0 {
-    rows.push(rate_cells(plan, "Drained from the mixing box", litres_per_hour(plan.fog_water())))
-  }
-
-  if plan.room_water() > 0.0 {
-    rows.push(rate_cells(plan, "Condensed in the rooms", litres_per_hour(plan.room_water())))
-  }
-
-  Table { headings: ["Water", "L/h", "L/day"], rows }.text()
-}
-
-fn energy_table(plan: Plan) -> Text {
-  Table {
-    headings: ["Electricity", "kW", "kWh/day"],
-    rows: [
-      rate_cells(plan, "Chiller", plan.chiller_w() / 1000.0),
-      rate_cells(plan, "Fan", plan.fan_w() / 1000.0),
-      rate_cells(plan, "Reheat", plan.reheat_w() / 1000.0),
-      rate_cells(plan, "Total", plan.electricity_w() / 1000.0),
-    ],
-  }.text() + "A day is {plan.site.plant.hours_per_day} hours.\n"
-}
-
-fn rate_cells(plan: Plan, name: Str, per_hour: F64) -> List<Text> {
-  [name, amount(per_hour), amount(per_hour * F64(plan.site.plant.hours_per_day))]
 }
 
 fn litres_per_hour(kg_per_s: F64) -> F64 { kg_per_s * 3600.0 }

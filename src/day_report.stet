@@ -8,7 +8,7 @@ pub fn Report.of_day(found: Schedule) -> Report {
   claim result.text
     == "{control_line(found)}{reset_line(found)}\n"
       + "{period_table(found).text()}\n"
-      + "{day_comfort_list(found)}\n"
+      + "{comfort_list(found.day.site.comfort, day_miss_lines(found))}\n"
       + "{water_table(:whole_day(found))}\n"
       + energy_table(:whole_day(found))
       + period_sections(found)
@@ -16,7 +16,7 @@ pub fn Report.of_day(found: Schedule) -> Report {
   sections: List<Text> = [
     control_line(found) + reset_line(found),
     period_table(found).text(),
-    day_comfort_list(found),
+    comfort_list(found.day.site.comfort, day_miss_lines(found)),
     water_table(:whole_day(found)),
     energy_table(:whole_day(found)) + period_sections(found),
   ]
@@ -95,22 +95,11 @@ fn period_table(found: Schedule) -> Table {
   }
 }
 
-fn day_comfort_list(found: Schedule) -> Text {
-  claim if suits_every_period(found) {
-    result == "Every room is within {bounds(found.day.site.comfort)}.\n"
-  } else {
-    result.bytes
-      == "Rooms that miss {bounds(found.day.site.comfort)}:\n".bytes
-        + day_misses(found).flat_map(room => day_miss_line(found, room).bytes)
-  }
+fn day_miss_lines(found: Schedule) -> List<Text> {
+  claim result.is_empty() == suits_every_period(found)
+  claim result == day_misses(found).map(room => day_miss_line(found, room))
 
-  range = found.day.site.comfort
-  missed = day_misses(found)
-  if missed.is_empty() { return "Every room is within {bounds(range)}.\n" }
-
-  var text = "Rooms that miss {bounds(range)}:\n"
-  for room in missed { text.add(day_miss_line(found, room)) }
-  text
+  day_misses(found).map(room => day_miss_line(found, room))
 }
 
 // Returns the positions of the rooms that are outside their range in any period.
@@ -182,7 +171,7 @@ spec fn is_suited_in(found: Schedule, period: Int, room: Int) -> Bool {
 }
 
 // `room` is a position in the whole school.
-fn faults_of(found: Schedule, period: Size, room: Size) -> List<comfort.Fault> {
+fn faults_of(found: Schedule, period: Size, room: Size) -> List<Fault> {
   proved require period < found.plans.size
   claim result.is_empty() == is_suited_in(found, period, room)
 
@@ -196,9 +185,9 @@ fn day_miss_line(found: Schedule, room: Size) -> Text {
 
   var phrases = List<Text>(), hours = Tenths(0)
   for at, period in found.day.periods {
-    faults = faults_of(found, at, room).map(fault => fault.words)
+    faults = faults_of(found, at, room)
     if faults.is_empty() { continue }
-    phrases.push("{faults.join(" and ")} in {period.name}")
+    phrases.push("{in_words(faults)} in {period.name}")
     hours += period.hours
   }
 

@@ -5,7 +5,7 @@ import unicode
 import ./air { Air }
 import ./circuit { Plan }
 import ./coil { Row }
-import ./comfort { Comfort, Reading }
+import ./comfort { Comfort, Fault, Reading }
 import ./day { Period }
 import ./fresh_air
 import ./ranking { Rank }
@@ -75,7 +75,7 @@ pub fn Report.of(plan: Plan) -> Report {
   claim result.text
     == "{supply_line(plan)}\n"
       + "{room_table(room_lines(plan)).text()}\n"
-      + "{comfort_list(plan.site.comfort, room_lines(plan))}\n"
+      + "{comfort_list(plan.site.comfort, miss_lines(plan.site.comfort, room_lines(plan)))}\n"
       + "{air_table(plan).text()}\n"
       + "{coil_table(plan.state.cooling.rows).text()}{chilled_water_line(plan)}\n"
       + "{water_table(:moment(plan))}\n"
@@ -86,7 +86,7 @@ pub fn Report.of(plan: Plan) -> Report {
   sections: List<Text> = [
     supply_line(plan),
     room_table(lines).text(),
-    comfort_list(plan.site.comfort, lines),
+    comfort_list(plan.site.comfort, miss_lines(plan.site.comfort, lines)),
     air_table(plan).text(),
     coil_table(plan.state.cooling.rows).text() + chilled_water_line(plan),
     water_table(:moment(plan)),
@@ -130,20 +130,18 @@ fn room_table(lines: [RoomLine]) -> Table {
   }
 }
 
-fn comfort_list(range: Comfort, lines: [RoomLine]) -> Text {
-  claim if every line in lines { range.allows(line.reading) } {
+// Takes a line for each room that misses its range, at a moment or in a day.
+fn comfort_list(range: Comfort, listed: [Text]) -> Text {
+  claim if listed.is_empty() {
     result == "Every room is within {bounds(range)}.\n"
   } else {
-    result.bytes
-      == "Rooms that miss {bounds(range)}:\n".bytes
-        + misses(range, lines).flat_map(at => miss_line(range, lines[at]).bytes)
+    result.bytes == "Rooms that miss {bounds(range)}:\n".bytes + listed.flat_map(line => line.bytes)
   }
 
-  missed = misses(range, lines)
-  if missed.is_empty() { return "Every room is within {bounds(range)}.\n" }
+  if listed.is_empty() { return "Every room is within {bounds(range)}.\n" }
 
   var text = "Rooms that miss {bounds(range)}:\n"
-  for at in missed { text.add(miss_line(range, lines[at])) }
+  for line in listed { text.add(line) }
   text
 }
 
@@ -152,12 +150,20 @@ fn bounds(range: Comfort) -> Text {
     + "{range.min_humidity_percent} to {range.max_humidity_percent}% RH"
 }
 
+fn miss_lines(range: Comfort, lines: [RoomLine]) -> List<Text> {
+  claim result.is_empty() == every line in lines { range.allows(line.reading) }
+  claim result == misses(range, lines).map(at => miss_line(range, lines[at]))
+
+  misses(range, lines).map(at => miss_line(range, lines[at]))
+}
+
 fn miss_line(range: Comfort, line: RoomLine) -> Text {
   claim result.starts_with("  {line.name}: ")
 
-  faults = range.faults(line.reading).map(fault => fault.words)
-  "  {line.name}: {faults.join(" and ")}\n"
+  "  {line.name}: {in_words(range.faults(line.reading))}\n"
 }
+
+fn in_words(faults: [Fault]) -> Text { faults.map(fault => fault.words).join(" and ") }
 
 fn air_table(plan: Plan) -> Table {
   claim result.rows.size == 5

@@ -37,27 +37,24 @@ fn control_line(found: Schedule) -> Text {
 
 // Returns the line that says what --reset would gain, or nothing if that isn't enough to mention.
 fn reset_line(found: Schedule) -> Text {
-  claim if found.supply is :hold_best(_, plans) {
-    result
-      == comparison(Totals.of(found.day.periods, plans), Totals.of(found.day.periods, found.plans))
+  claim if found.if_reset() is some(reset) {
+    result == comparison(Totals.of(reset), Totals.of(found))
   } else {
     result == ""
   }
 
-  :hold_best(_, plans) = found.supply else return ""
-  comparison(Totals.of(found.day.periods, plans), Totals.of(found.day.periods, found.plans))
+  reset = found.if_reset() else return ""
+  comparison(Totals.of(reset), Totals.of(found))
 }
 
 // A day's totals, as its report prints them.
 data Totals { room_hours_missed: Tenths, kwh: Hundredths }
 
-fn Totals.of(periods: [Period], plans: [Plan]) -> Totals {
-  var room_hours_missed = Tenths(0)
-  for at, period in periods {
-    room_hours_missed += Tenths(period.hours) * Rank.of(plans[at]).rooms_missed
+fn Totals.of(found: Schedule) -> Totals {
+  Totals {
+    room_hours_missed: day_misses(found).sum(room => hours_missed(found, room)),
+    kwh: day_total(found, plan => total_kw(plan)),
   }
-
-  Totals { room_hours_missed, kwh: day_total(periods, plans, plan => total_kw(plan)) }
 }
 
 fn comparison(reset: Totals, held: Totals) -> Text {
@@ -183,15 +180,22 @@ fn faults_of(found: Schedule, period: Size, room: Size) -> List<Fault> {
 fn day_miss_line(found: Schedule, room: Size) -> Text {
   claim result.starts_with("  {found.day.site.rooms[room].name}: ")
 
-  var phrases = List<Text>(), hours = Tenths(0)
+  var phrases = List<Text>()
   for at, period in found.day.periods {
     faults = faults_of(found, at, room)
-    if faults.is_empty() { continue }
-    phrases.push("{in_words(faults)} in {period.name}")
-    hours += period.hours
+    if not faults.is_empty() { phrases.push("{in_words(faults)} in {period.name}") }
   }
 
-  "  {found.day.site.rooms[room].name}: {phrases.join("; ")} ({hours} hours)\n"
+  "  {found.day.site.rooms[room].name}: {phrases.join("; ")} ({hours_missed(found, room)} hours)\n"
+}
+
+fn hours_missed(found: Schedule, room: Size) -> Tenths {
+  var hours = Tenths(0)
+  for at, period in found.day.periods {
+    if not faults_of(found, at, room).is_empty() { hours += period.hours }
+  }
+
+  hours
 }
 
 fn period_sections(found: Schedule) -> Text {

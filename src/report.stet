@@ -8,7 +8,6 @@ import ./coil { Row }
 import ./comfort { Comfort, Fault, Reading }
 import ./day { Period }
 import ./fresh_air
-import ./ranking { Rank }
 import ./schedule { Schedule }
 import ./school { School }
 import ./units { Airflow, Hundredths, Tenths, to_tenths }

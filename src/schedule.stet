@@ -41,6 +41,21 @@ spec fn are_plans_for(school_day: Day, plans: [Plan]) -> Bool {
     and every at, plan in plans { plan.site == school_day.periods[at].site }
 }
 
+// Returns the schedule that resetting would give, if the search chose this one's temperature.
+pub fn Schedule.if_reset(self) -> Schedule? {
+  claim if @supply is :hold_best(_, plans) {
+    result is some(reset)
+      and reset.day == @day
+      and reset.supply is :reset
+      and identical(reset.plans, plans)
+  } else {
+    result is none
+  }
+
+  :hold_best(_, plans) = @supply else return none
+  Schedule { day: @day, supply: :reset, plans }
+}
+
 pub type Refusal = no_plan(period: Text, reason: search.Refusal) | no_common_supply
 
 pub fn best_schedule(school_day: Day, control: Control) -> Schedule {

@@ -42,7 +42,7 @@ fn Span.headings(self, subject: Str, hourly_unit: Str, daily_unit: Str) -> List<
 fn Span.cells(self, name: Str, per_hour: fn(Plan) -> F64) -> List<Text> {
   match self {
     :moment(plan) => [name, amount(per_hour(plan)), amount(per_hour(plan) * F64(@hours()))]
-    :whole_day(found) => [name, "{day_total(found.day.periods, found.plans, per_hour)}"]
+    :whole_day(found) => [name, "{day_total(found, per_hour)}"]
   }
 }
 
@@ -60,9 +60,9 @@ fn Span.any_plan(self, is_wanted: fn(Plan) -> Bool) -> Bool {
   }
 }
 
-fn day_total(periods: [Period], plans: [Plan], per_hour: fn(Plan) -> F64) -> Hundredths {
+fn day_total(found: Schedule, per_hour: fn(Plan) -> F64) -> Hundredths {
   var total = 0.0
-  for at, period in periods { total += per_hour(plans[at]) * F64(period.hours) }
+  for at, period in found.day.periods { total += per_hour(found.plans[at]) * F64(period.hours) }
   Hundredths.units(units.to_whole(100.0 * total))
 }
 

@@ -1,8 +1,14 @@
-// Schools for the tests of several modules.
+// Schools, grids and drawn values for the tests of several modules.
 import ./coil { Coil }
+import ./fresh_air { Share }
 import ./school { Outdoor, Pupil, Room, RoomChange, School }
-import ./units
+import ./search { Grid }
+import ./units { Celsius, Tenths }
 import ./zone { Zone }
+
+pub type Rows = Int where 3 <= it <= 8
+pub type Heat = Int where 0 <= it <= 3000
+pub type DampSupply = Tenths where 18 <= it <= 19.5
 
 pub fn classroom(name: Str, heat_w: units.Watts) -> Room {
   Room { name, pupils: 30, heat_w, max_airflow_lps: 800 }
@@ -18,6 +24,18 @@ pub fn school_of(rooms: school.Rooms) -> School {
   }
 }
 
+pub fn two_rooms() -> School {
+  school_of([classroom("Sunny", 5000), classroom("Shaded", 500)])
+}
+
 pub fn zone_of(room: Room) -> Zone { Zone(school_of([room]), room) }
 
 pub fn shut(name: Str) -> RoomChange { RoomChange { name, pupils: 0, shut: true } }
+
+// A whole degree and ten points of share apart, to keep the tests quick.
+pub fn coarse_grid() -> Grid {
+  Grid {
+    supplies: List.filled_by(14, at => Celsius(10 + at)),
+    shares: List.filled_by(10, at => Share(10 * at + 10)),
+  }
+}

@@ -12,16 +12,26 @@ type Supply = Int where 12 <= it <= 19
 type FaceTenths = Int where 5 <= it <= 20
 
 // With few values, rooms often tie, or differ in just one field.
-fn drawn_room(name: Str, picks: [Bool; 7]) -> Room {
+data RoomKind {
+  has_few_pupils: Bool,
+  has_small_duct: Bool,
+  is_shaded: Bool,
+  has_outside_walls: Bool,
+  leaks: Bool,
+  needs_extra_air: Bool,
+  lacks_reheater: Bool,
+}
+
+fn drawn_room(name: Str, kind: RoomKind) -> Room {
   Room {
     name,
-    pupils: if picks[0] { 12 } else { 30 },
-    max_airflow_lps: if picks[1] { 500 } else { 800 },
-    heat_w: if picks[2] { 300 } else { 4000 },
-    walls_w_per_k: if picks[3] { 150 } else { 0 },
-    leak_lps: if picks[4] { 30 } else { 0 },
-    extra_fresh_air_lps: if picks[5] { 20 } else { 0 },
-    max_reheat_w: if picks[6] { 0 } else { none },
+    pupils: if kind.has_few_pupils { 12 } else { 30 },
+    max_airflow_lps: if kind.has_small_duct { 500 } else { 800 },
+    heat_w: if kind.is_shaded { 300 } else { 4000 },
+    walls_w_per_k: if kind.has_outside_walls { 150 } else { 0 },
+    leak_lps: if kind.leaks { 30 } else { 0 },
+    extra_fresh_air_lps: if kind.needs_extra_air { 20 } else { 0 },
+    max_reheat_w: if kind.lacks_reheater { 0 } else { none },
   }
 }
 
@@ -65,7 +75,7 @@ const six_rooms = `
     {"name": "R5", "pupils": 0, "max_airflow_lps": 1500, "heat_w": 3000, "walls_w_per_k": 300}]}
   `
 
-test "six rooms get one plan in any order, with no more reheating than the best order once got" {
+test "six rooms get one plan in any order, with at most 248 W of reheating" {
   site = school.read(six_rooms)
   grid = Grid { supplies: [14.9, 15, 15.1], shares: [99, 100] }
   plan = best_plan(site, grid)
@@ -79,7 +89,7 @@ test "six rooms get one plan in any order, with no more reheating than the best 
 }
 
 test "the order of the rooms changes no bit of the plan, or whether there is one" (
-  kinds: [[Bool; 7]; 3],
+  kinds: [RoomKind; 3],
   rows: Rows,
   face: FaceTenths,
   supply_c: Supply,

@@ -24,7 +24,8 @@ fn crowded(name: Str) -> PeriodEntry {
   PeriodEntry { name, hours: 1, rooms: [RoomChange { name: "Shaded", pupils: 32 }] }
 }
 
-// The ticket's measures of a day, in its order.
+// A day's rooms missed, distance, reheating and electricity, each weighted by its period's length.
+// They're in the order in which days are compared.
 fn measures(periods: [Period], plans: [Plan]) -> List<Int> {
   var totals: List<Int> = [0, 0, 0, 0]
   for at, plan in plans {

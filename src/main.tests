@@ -1,5 +1,6 @@
 // These tests run the real main on a simulated machine. test/run.sh has the full search.
 import server/scenarios { CommandResult, run_command, start_command }
+import ./printed
 
 const one_room = `
   {
@@ -222,22 +223,6 @@ test "a period finds its room despite invisible characters in the name" with sce
   })
 }
 
-// Reads a day's room-hours missed, in tenths, and its kWh, in hundredths, from its report.
-fn printed_totals(text: Str) -> (Int, Int) {
-  var tenths = 0, hundredths = 0
-  for line in text.lines() {
-    words = line.words().list()
-    if line.ends_with(" hours)") { tenths += digits(words[words.size - 2]) }
-    if line.starts_with("Total ") { hundredths += digits(words[1]) }
-  }
-
-  (tenths, hundredths)
-}
-
-fn digits(figure: Str) -> Int {
-  figure.trim_prefix("(").replace(".", "").to_int() else panic("a figure is printed there")
-}
-
 // Warm water and tight ducts leave few settings to try, which keeps this quick.
 const with_crowd = `
   {
@@ -262,12 +247,11 @@ fn expect_reset_line_agrees(reheat_w: Int, hours: Str, heat_w: Int) -> (Bool, Bo
     with_crowd.replace("REHEAT", "{reheat_w}").replace("HOURS", hours).replace("HEAT", "{heat_w}")
   held = run_command("-", input: input)
   reset = run_command("- --reset", input: input)
-  (held_missed, held_kwh) = printed_totals(held.stdout)
-  (reset_missed, reset_kwh) = printed_totals(reset.stdout)
-  reasons = (reset_missed < held_missed, 10 * reset_kwh < 9 * held_kwh)
-  line = "With --reset: {units.Tenths.units(reset_missed)} room-hours missed rather than "
-    + "{units.Tenths.units(held_missed)}, and {units.Hundredths.units(reset_kwh)} kWh rather than "
-    + "{units.Hundredths.units(held_kwh)}.\n"
+  (held_missed, held_kwh) = printed.day_totals(held.stdout)
+  (reset_missed, reset_kwh) = printed.day_totals(reset.stdout)
+  reasons = (reset_missed < held_missed, reset_kwh * 10 < held_kwh * 9)
+  line = "With --reset: {reset_missed} room-hours missed rather than {held_missed}, "
+    + "and {reset_kwh} kWh rather than {held_kwh}.\n"
 
   // But for that line, the answer is the one that holding the same temperature gives.
   supply_c = held.stdout.words().list()[4]

@@ -2,6 +2,7 @@ import ./circuit { Setting }
 import ./coil { Coil }
 import ./control { Control }
 import ./day { Day }
+import ./printed { figures, number, rows_of }
 import ./samples { classroom, school_of, shut }
 import ./school { Outdoor, PeriodEntry, Plant, Pupil, Room, RoomChange }
 import ./search { Grid }
@@ -93,13 +94,6 @@ test "air that would be above saturation is shown at 100%, with its water" {
   expect figures(text, "Condensed in the rooms")[0].is_near(3600.0 * plan.room_water(), 0.005)
 }
 
-// Returns the numbers on the line that starts with this label.
-fn figures(text: Str, label: Str) -> List<F64> {
-  lines = text.lines()
-  line = lines.first_where(line => line.starts_with(label)) else panic("the label is printed")
-  line.trim_prefix(label).words().map(word => number(word))
-}
-
 test "electricity follows the school's own plant" {
   site = School {
     ..school_of([classroom("1A", 5000)]),
@@ -111,17 +105,6 @@ test "electricity follows the school's own plant" {
   expect figures(text, "Fan") == [1.0, 10.0]
   expect figures(text, "Chiller")[0].is_near(plan.cooling_w() / 2500.0, 0.005)
 }
-
-// Returns the cells of a table's rows. Only the first cell of a row can have spaces in it.
-fn rows_of(lines: [Str], columns: Int) -> List<List<Text>> {
-  lines.map(line => {
-    words = line.words().map(word => "{word}")
-    name_size = words.size - (columns - 1)
-    [words[..name_size].join(" ")] + words[name_size..]
-  })
-}
-
-fn number(cell: Str) -> F64 { cell.to_float() else panic("the cell holds a number") }
 
 // Checks SPEC.md's rules as the engineer would, from the school and the printed text alone.
 fn expect_rules_hold(site: School, report: Report) {

@@ -1,6 +1,11 @@
 // These tests run the real main on a simulated machine. test/run.sh has the full search.
+import json
 import server/scenarios { CommandResult, run_command, start_command }
+import ./coil { Coil }
 import ./printed
+import ./samples { with_field }
+import ./school { Outdoor, PeriodEntry, PeriodHours, Pupil, Room, RoomChange }
+import ./units { Watts }
 
 const one_room = `
   {
@@ -39,7 +44,7 @@ test "a room that misses its range is listed, and the exit code is 1" with scena
 test "bad input exits with 2" with scenarios {
   with_tool(() => {
     expect run_command("x") == refused(2, `"x": no such file or folder`)
-    expect run_command("-", input: one_room.replace("75", "101"))
+    expect run_command("-", input: with_field(one_room, "humidity_percent", "101"))
       == refused(2, `"outdoor.humidity_percent": must be 0 to 100`)
     expect run_command(each("", "school.json --supply 61", "school.json --supply 12.34")).exit_code
       == 2
@@ -48,11 +53,11 @@ test "bad input exits with 2" with scenarios {
 
 test "a school with no plan exits with 3" with scenarios {
   with_tool(() => {
-    expect run_command("-", input: one_room.replace("600", "239"))
+    expect run_command("-", input: with_field(one_room, "max_airflow_lps", "239"))
       == refused(3, "Room 1A needs 240.0 L/s of fresh air, which is more than its max_airflow_lps")
     expect run_command("school.json --supply 6")
       == refused(3, "no plan supplies air at 6.0 °C: the coil can't cool the air that far")
-    expect run_command("- --supply 25", input: one_room.replace("3000", "30000"))
+    expect run_command("- --supply 25", input: with_field(one_room, "heat_w", "30000"))
       == refused(3, "Room 1A would pass 60 °C, which is too hot to work out its air")
   })
 }
@@ -74,7 +79,7 @@ test "a refusal names the first room in the file that overheats, and not the hot
 
 test "a name with a mark of direction exits with 2" with scenarios {
   with_tool(() => {
-    expect run_command("- --supply 14", input: one_room.replace("Room 1A", `1A\u200e`))
+    expect run_command("- --supply 14", input: with_field(one_room, "name", `"1A\u200e"`))
       == refused(2, `"rooms[0].name": must be printable, and not blank`)
   })
 }
@@ -105,7 +110,7 @@ test "lost output exits with 4" with scenarios {
 
 test "without periods, --reset changes nothing" with scenarios {
   with_tool(() => {
-    tight = one_room.replace("600", "250")
+    tight = with_field(one_room, "max_airflow_lps", "250")
     run = run_command("-", input: tight)
     expect run.stdout.starts_with("Supply ") and run_command("- --reset", input: tight) == run
   })
@@ -170,7 +175,7 @@ test "if no one temperature suits a day, --reset is suggested and works" with sc
   with_tool(() => {
     chill = `{"name": "Chill", "hours": 1, "outdoor": {"temperature_c": 7, "humidity_percent": 50}}`
     periods = `}], "periods": [{"name": "Noon", "hours": 1}, ` + chill + "]"
-    input = one_room.replace("600", "240").replace("}]", periods)
+    input = with_field(one_room, "max_airflow_lps", "240").replace("}]", periods)
     expect run_command("-", input: input)
       == refused(3, "no one temperature suits all the periods, so try --reset")
     expect run_command("- --reset", input: input).stdout.starts_with("Reset the supply for each")
@@ -197,9 +202,9 @@ test "shutting every room, or a shut that isn't true or false, exits with 2" wit
   with_tool(() => {
     night = with_band
       .replace(`"Band", "hours": 2`, `"Night", "hours": 10`)
-      .replace("true}", `true}, {"name": "Music", "pupils": 0, "shut": true}`)
+      .replace(`"shut": true}`, `"shut": true}, {"name": "Music", "pupils": 0, "shut": true}`)
     expect run_command("-", input: night) == refused(2, "in Night, every room is shut")
-    expect run_command("-", input: with_band.replace("true", `"yes"`))
+    expect run_command("-", input: with_field(with_band, "shut", `"yes"`))
       == refused(2, `"periods[1].rooms[0].shut": must be true or false`)
   })
 }
@@ -223,28 +228,36 @@ test "a period finds its room despite invisible characters in the name" with sce
   })
 }
 
+// After lessons, the sun heats 1A for some hours, while the hall has a reheater of this size.
+data SunnySpell { hours: PeriodHours, heat_w: Watts, max_reheat_w: Watts }
+
 // Warm water and tight ducts leave few settings to try, which keeps this quick.
-const with_crowd = `
-  {
-    "outdoor": {"temperature_c": 27, "humidity_percent": 75},
-    "pupil": {"fresh_air_lps": 8},
-    "coil": {"rows": 6, "face_area_m2": 0.3, "water_lps": 0.8, "water_c": 9},
-    "rooms": [
-      {"name": "1A", "pupils": 30, "max_airflow_lps": 250},
-      {"name": "Hall", "pupils": 0, "max_airflow_lps": 210, "extra_fresh_air_lps": 200,
-       "max_reheat_w": REHEAT}
-    ],
-    "periods": [
-      {"name": "Lessons", "hours": 6, "rooms": [{"name": "Hall", "heat_w": 1500}]},
-      {"name": "Sun", "hours": HOURS, "rooms": [{"name": "1A", "heat_w": HEAT}]}
-    ]
+fn day_with(spell: SunnySpell) -> School {
+  hall = Room {
+    name: "Hall",
+    pupils: 0,
+    max_airflow_lps: 210,
+    extra_fresh_air_lps: 200,
+    max_reheat_w: spell.max_reheat_w,
   }
-  `
+
+  warm_hall = RoomChange { name: "Hall", heat_w: 1500 }
+  sunny_room = RoomChange { name: "1A", heat_w: spell.heat_w }
+  School {
+    outdoor: Outdoor { temperature_c: 27, humidity_percent: 75 },
+    pupil: Pupil { fresh_air_lps: 8 },
+    coil: Coil { rows: 6, face_area_m2: 0.3, water_lps: 0.8, water_c: 9 },
+    rooms: [Room { name: "1A", pupils: 30, max_airflow_lps: 250 }, hall],
+    periods: [
+      PeriodEntry { name: "Lessons", hours: 6, rooms: [warm_hall] },
+      PeriodEntry { name: "Sun", hours: spell.hours, rooms: [sunny_room] },
+    ],
+  }
+}
 
 // Returns whether --reset misses fewer room-hours, and whether it saves over a tenth.
-fn expect_reset_line_agrees(reheat_w: Int, hours: Str, heat_w: Int) -> (Bool, Bool) {
-  input =
-    with_crowd.replace("REHEAT", "{reheat_w}").replace("HOURS", hours).replace("HEAT", "{heat_w}")
+fn expect_reset_line_agrees(spell: SunnySpell) -> (Bool, Bool) {
+  input = json.encode(day_with(spell))
   held = run_command("-", input: input)
   reset = run_command("- --reset", input: input)
   (held_missed, held_kwh) = printed.day_totals(held.stdout)
@@ -274,16 +287,19 @@ test "the line about --reset is there just when it's due, and agrees with both r
 ) with scenarios {
   set_time_limit(120s)
   with_tool(() => {
-    hours = if is_brief { "0.2" } else { "3.5" }
-    _ = expect_reset_line_agrees(if has_reheater { 5000 } else { 0 }, hours, 1000 * sun)
+    hours: PeriodHours = if is_brief { 0.2 } else { 3.5 }
+    max_reheat_w = if has_reheater { 5000 } else { 0 }
+    _ = expect_reset_line_agrees(SunnySpell { hours, heat_w: 1000 * sun, max_reheat_w })
   })
 }
 
 test "either reason brings the line about --reset, and a lesser saving does not" with scenarios {
   set_time_limit(120s)
   with_tool(() => {
-    expect expect_reset_line_agrees(0, "3.5", 1500) == (true, false)
-    expect expect_reset_line_agrees(5000, "0.2", 1000) == (false, true)
-    expect expect_reset_line_agrees(5000, "3.5", 1000) == (false, false)
+    mild = SunnySpell { hours: 3.5, heat_w: 1000, max_reheat_w: 5000 }
+    unheated = SunnySpell { ..mild, heat_w: 1500, max_reheat_w: 0 }
+    expect expect_reset_line_agrees(unheated) == (true, false)
+    expect expect_reset_line_agrees(SunnySpell { ..mild, hours: 0.2 }) == (false, true)
+    expect expect_reset_line_agrees(mild) == (false, false)
   })
 }

@@ -39,3 +39,13 @@ pub fn coarse_grid() -> Grid {
     shares: List.filled_by(10, at => Share(10 * at + 10)),
   }
 }
+
+// Returns the JSON with another value for the one field that has this name. The old value can't
+// have a comma or a brace in it.
+pub fn with_field(source: Str, field: Str, value: Str) -> Text {
+  key = "\"{field}\": "
+  if source.count(key) != 1 { panic("just one field has that name") }
+  (before, some(rest)) = source.cut_text(key) else panic("the field is there")
+  end = rest.bytes.find_where(byte => byte is ',' | '}') else panic("the value ends")
+  "{before}{key}{value}{rest[end..]}"
+}

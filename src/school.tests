@@ -1,3 +1,5 @@
+import ./samples { with_field }
+
 const smallest = `
   {
     "outdoor": {"temperature_c": 31, "humidity_percent": 75},
@@ -7,11 +9,36 @@ const smallest = `
   }
   `
 
-// Returns the message for the smallest school with one part of it replaced.
-fn refusal(part: Str, replacement: Str) -> Text {
-  _ = read(smallest.replace(part, replacement)) catch e { return "{e}" }
+// Returns the message that this file is refused with.
+fn refusal(source: Str) -> Text {
+  _ = read(source) catch e { return "{e}" }
   "accepted"
 }
+
+// These return the message for the smallest school, with one thing changed or added.
+
+fn field_refusal(field: Str, value: Str) -> Text { refusal(with_field(smallest, field, value)) }
+
+fn name_refusal(name: Str) -> Text { field_refusal("name", "\"{name}\"") }
+
+fn added_refusal(field: Str, before: Str) -> Text {
+  refusal(smallest.replace("\"{before}\": ", "{field}, \"{before}\": "))
+}
+
+fn second_room_refusal(name: Str) -> Text {
+  room = `{"pupils": 1, "max_airflow_lps": 90, "name": "` + name + `"}`
+  refusal(smallest.replace("}]", "}, {room}]"))
+}
+
+fn periods_refusal(periods: Str) -> Text {
+  refusal(smallest.replace("}]", `}], "periods": [` + periods + "]"))
+}
+
+fn changes_refusal(changes: Str) -> Text {
+  periods_refusal(`{"name": "Rain", "hours": 1, "rooms": [` + changes + "]}")
+}
+
+// The school's own fields.
 
 test "fields that are left out take their defaults" {
   school = read(smallest)
@@ -21,32 +48,27 @@ test "fields that are left out take their defaults" {
 }
 
 test "a number that's out of range is refused, with its place" {
-  expect refusal("75", "100.1") == `"outdoor.humidity_percent": must be 0 to 100`
-  expect refusal("75", "0") == `"outdoor.humidity_percent": must be above 0`
-  expect refusal(`"rows": 6`, `"rows": 0`) == `"coil.rows": must be 1 to 12`
-  expect refusal("30", "-1") == `"rooms[0].pupils": must be 0 to 10000`
+  expect field_refusal("humidity_percent", "100.1")
+    == `"outdoor.humidity_percent": must be 0 to 100`
+  expect field_refusal("humidity_percent", "0") == `"outdoor.humidity_percent": must be above 0`
+  expect field_refusal("rows", "0") == `"coil.rows": must be 1 to 12`
+  expect field_refusal("pupils", "-1") == `"rooms[0].pupils": must be 0 to 10000`
 }
 
 test "an allowance isn't rounded, and a misspelled field isn't skipped" {
-  expect refusal("7.5", "7.55").starts_with(`"pupil.fresh_air_lps": must have at most 1 digit`)
-  expect refusal("30", `30, "heat": 5`).ends_with("Did you mean heat_w?")
+  expect field_refusal("fresh_air_lps", "7.55")
+    .starts_with(`"pupil.fresh_air_lps": must have at most 1 digit`)
+  expect added_refusal(`"heat": 5`, before: "max_airflow_lps").ends_with("Did you mean heat_w?")
 }
 
 test "a comfort range can't be backward" {
-  expect refusal(`"coil"`, `"comfort": {"min_c": 27}, "coil"`) == `"comfort": min_c is above max_c`
-  expect refusal(`"coil"`, `"comfort": {"max_humidity_percent": 40}, "coil"`)
+  expect added_refusal(`"comfort": {"min_c": 27}`, before: "coil")
+    == `"comfort": min_c is above max_c`
+  expect added_refusal(`"comfort": {"max_humidity_percent": 40}`, before: "coil")
     == `"comfort": min_humidity_percent isn't below max_humidity_percent`
 }
 
-test "there's at least one room, and each has a name of its own" {
-  expect refusal(`{"name": "1A", "pupils": 30, "max_airflow_lps": 900}`, "")
-    == `"rooms": must have at least one room`
-  expect refusal("1A", each(" ", `1\nA`)) == `"rooms[0].name": must be printable, and not blank`
-  expect refusal("}]", `}, {"name": "1a", "pupils": 1, "max_airflow_lps": 90}]`)
-    == "two rooms are named 1a"
-}
-
-fn periods_refusal(periods: Str) -> Text { refusal("}]", `}], "periods": [` + periods + "]") }
+// Periods.
 
 fn half_hours(count: Int) -> Text {
   List.filled_by(count, at => `{"hours": 0.5, "name": "P` + "{at}" + `"}`).join(", ")
@@ -57,30 +79,22 @@ test "a day has 1 to 48 periods" {
   expect periods_refusal(half_hours(each(0, 49))) == `"periods": must have 1 to 48 periods`
 }
 
-test "hours are tenths above 0, and add up to at most 24" {
-  two = `{"name": "Dawn", "hours": 0.1}, {"name": "Rest", "hours": 23.9}`
-  expect periods_refusal(two) == "accepted"
-  expect periods_refusal(two.replace("0.1", "0.2")) == `"periods": must add up to at most 24 hours`
-  expect periods_refusal(two.replace("0.1", each("0", "-1", "24.1")))
-    == `"periods[0].hours": must be above 0, and at most 24`
-  expect periods_refusal(two.replace("0.1", "0.05")).contains("must have at most 1 digit")
+// The rest of the day takes 23.9 hours.
+fn dawn_refusal(hours: Str) -> Text {
+  periods_refusal(`{"name": "Dawn", "hours": ` + hours + `}, {"name": "Rest", "hours": 23.9}`)
 }
 
-test "periods are named as rooms are" {
-  two = `{"name": "Rain", "hours": 1}, {"name": "1A", "hours": 1}`
-  expect periods_refusal(two) == "accepted"
-  expect periods_refusal(two.replace("1A", "rain ")) == "two periods are named rain "
-  expect periods_refusal(two.replace("1A", each(" ", `1\nA`)))
-    == `"periods[1].name": must be printable, and not blank`
+test "hours are tenths above 0, and add up to at most 24" {
+  expect dawn_refusal("0.1") == "accepted"
+  expect dawn_refusal("0.2") == `"periods": must add up to at most 24 hours`
+  expect dawn_refusal(each("0", "-1", "24.1"))
+    == `"periods[0].hours": must be above 0, and at most 24`
+  expect dawn_refusal("0.05").contains("must have at most 1 digit")
 }
 
 test "a period's outdoors is given whole" {
   message = periods_refusal(`{"name": "Rain", "hours": 1, "outdoor": {"temperature_c": 25}}`)
   expect message.contains("periods[0].outdoor") and message.contains("humidity_percent")
-}
-
-fn changes_refusal(changes: Str) -> Text {
-  periods_refusal(`{"name": "Rain", "hours": 1, "rooms": [` + changes + "]}")
 }
 
 test "a period can change each of the school's rooms once" {
@@ -100,13 +114,33 @@ test "shut is true or false, and only a period's rooms take it" {
   expect changes_refusal(`{"name": "1A", "shut": ` + each("true", "false") + "}") == "accepted"
   expect changes_refusal(`{"name": "1A", "shut": ` + each(`"yes"`, "1", "null") + "}")
     .starts_with(`"periods[0].rooms[0].shut": `)
-  expect refusal("30", `30, "shut": ` + each("true", "false")).contains("isn't allowed here")
+  expect added_refusal(`"shut": ` + each("true", "false"), before: "max_airflow_lps")
+    .contains("isn't allowed here")
+}
+
+// Names.
+
+test "there's at least one room, and each has a name of its own" {
+  expect refusal(smallest.replace(`{"name": "1A", "pupils": 30, "max_airflow_lps": 900}`, ""))
+    == `"rooms": must have at least one room`
+  expect name_refusal(each(" ", `1\nA`)) == `"rooms[0].name": must be printable, and not blank`
+  expect second_room_refusal("1a") == "two rooms are named 1a"
+}
+
+fn second_period_refusal(name: Str) -> Text {
+  periods_refusal(`{"name": "Rain", "hours": 1}, {"hours": 1, "name": "` + name + `"}`)
+}
+
+test "periods are named as rooms are" {
+  expect second_period_refusal("1A") == "accepted"
+  expect second_period_refusal("rain ") == "two periods are named rain "
+  expect second_period_refusal(each(" ", `1\nA`))
+    == `"periods[1].name": must be printable, and not blank`
 }
 
 test "a zero-width space doesn't make a name different, or stop it from being blank" {
-  expect refusal("}]", `}, {"name": "1A\u200b", "pupils": 1, "max_airflow_lps": 90}]`)
-    == "two rooms are named 1A\u{200b}"
-  expect refusal("1A", each(`\u200b`, `\u200b \u2060`))
+  expect second_room_refusal(`1A\u200b`) == "two rooms are named 1A\u{200b}"
+  expect name_refusal(each(`\u200b`, `\u200b \u2060`))
     == `"rooms[0].name": must be printable, and not blank`
 }
 
@@ -124,7 +158,7 @@ test "invisible characters never change whether names match or are blank" (picks
   marks = picks.map(pick => "{chars[Int(pick) % chars.size]}")
   for at in 0..cafe.size {
     marked = cafe[..at + 1].join("") + marks[at] + cafe[at + 1..].join("")
-    named = smallest.replace("1A", marked)
+    named = with_field(smallest, "name", "\"{marked}\"")
     expect read(named).rooms[0].name == marked
 
     room = `{"name": "café 1", "pupils": 1, "max_airflow_lps": 90}`
@@ -141,7 +175,7 @@ test "invisible characters never change whether names match or are blank" (picks
   }
 
   blank = marks.join(" ")
-  expect refusal("1A", blank) == `"rooms[0].name": must be printable, and not blank`
+  expect name_refusal(blank) == `"rooms[0].name": must be printable, and not blank`
   expect periods_refusal(`{"hours": 1, "name": "` + blank + `"}`)
     == `"periods[0].name": must be printable, and not blank`
 }
@@ -149,6 +183,5 @@ test "invisible characters never change whether names match or are blank" (picks
 test "other look-alikes are different names" {
   // These have a Cyrillic A, a full-width A and a no-break space.
   other = each("1\u{410}", "1\u{ff21}", "1\u{a0}A")
-  expect refusal("}]", `}, {"pupils": 1, "max_airflow_lps": 90, "name": "` + other + `"}]`)
-    == "accepted"
+  expect second_room_refusal(other) == "accepted"
 }

@@ -1,4 +1,4 @@
-// These tests run the real main on a simulated machine. test/run.sh has the full search.
+// These tests run the real main on a simulated machine. The scripts in test/ have the full search.
 import json
 import server/scenarios { CommandResult, run_command, start_command }
 import ./coil { Coil }

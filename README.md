@@ -1,29 +1,19 @@
 # dry-air
 
-Finds the supply air that keeps a school's classrooms from being clammy with the least reheating.
-The rooms share one cooling coil and one fan, and each has a damper and an electric reheater.
+A classroom in the tropics can be cold and damp at once. dry-air is a command for a school's
+facilities engineer, which finds the supply air that keeps the rooms comfortable with the least
+reheating. The rooms share one cooling coil and one fan, and each has a damper and an electric
+reheater.
+
+## An example
+Describe your school in a file, as [examples/school.json](examples/school.json) does for four rooms.
+Then build the program and give it that file:
 
     stet build -o tmp/dry-air
     tmp/dry-air examples/school.json
-    tmp/dry-air examples/school.json --supply 15
-    tmp/dry-air examples/day.json
-    tmp/dry-air examples/day.json --reset
 
-The first run tries each supply temperature, a tenth of a degree apart, with each whole percentage
-of outdoor air. For each pair it chooses the rooms' airflows, and solves the loop of return air,
-mixing, condensation and supply. If the coil can't cool all the air that the rooms want, it rations
-the air, to the litre: first to keep rooms to 60 °C, and then to make as many comfortable as it can.
-Last, it moves the best plan's dampers one at a time, and trades air between two rooms, while that
-helps. `--supply` tries just one temperature, to show what it would cost. The file can be `-` for
-standard input. On four cores, 4 rooms take about a second and 400 take 30.
-Ducts that are entered as ten times their size can make it ten times as slow.
-
-The order of the rooms in the file is only their order in the report, and never changes the plan.
-An empty room that's open counts as much as a full one, so it can be made comfortable at a full
-one's cost. If it shouldn't count, shut it or leave it out.
-
-The report begins like this. It goes on to the air around the loop, each coil row (wet or dry), the
-water drained and the electricity used.
+The report of that run begins like this. It goes on to the air around the loop, each coil row (wet
+or dry), the water drained and the electricity used.
 
     Supply 1173 L/s at 12.3 °C off the coil, with 100% outdoor air.
 
@@ -35,12 +25,41 @@ water drained and the electricity used.
 
     Every room is within 23.0 to 26.0 °C and 40.0 to 65.0% RH.
 
-It exits with 0 if every room is comfortable, 1 if some are listed as missing their range, 2 for bad
-input, 3 if no plan is found (it says why), and 4 if the output was lost.
+This is a plan for you to set the plant by. Have the air leave the coil at 12.3 °C, before the fan
+warms it, and take all of it from outdoors. Set each room's damper to its figure under "Air L/s".
+Only Music then needs its reheater, for 22 W. The other columns show the temperature and humidity to
+expect, and each room's fresh air beside what it needs. If the plan leaves any rooms outside the
+comfort range, the last line above becomes a list of them, which says what's wrong in each.
+
+To see what another supply temperature would cost, add an option such as `--supply 15`, which tries
+just that one. The file can be `-` for standard input.
+
+The program exits with 0 if every room is comfortable, 1 if some are listed as missing their range,
+2 for bad input, 3 if no plan is found (it says why), and 4 if the output was lost.
+
+On four cores, 4 rooms take about a second and 400 take 30. Ducts that are entered as ten times
+their size can make it ten times as slow.
+
+## Which plan wins
+Every plan gives each room its fresh air. A plan that takes a room past 60 °C, where the saturation
+formula isn't trusted, loses to any that doesn't, and the school is refused if they all do. For a
+school without periods, the rest are compared in this order:
+
+1. The plan in which the fewest rooms miss the comfort range wins.
+2. Of those, the one whose rooms are nearest to the range in all wins. In this, 1 °C counts as much
+   as 5 points of humidity.
+3. Of those, the one with the least reheating wins, to the nearest watt.
+4. Of those, the one that uses the least electricity wins.
+
+So one room can be left much hotter to bring another just inside, kilowatts can go on a tenth of a
+point, and saving reheat can cost more in all. An empty room that's open counts as much as a full
+one, so it can be made comfortable at a full one's cost. If it shouldn't count, shut it or leave it
+out. The order of the rooms in the file is only their order in the report, and never changes the
+plan.
 
 ## The school's file
-It's JSON, like [examples/school.json](examples/school.json). A field with no default is required.
-`lps` is litres a second. A value that's out of range is refused, with the range.
+The file is JSON, like [examples/school.json](examples/school.json). A field with no default is
+required. `lps` is litres a second. A value that's out of range is refused, with the range.
 
 | In | Field | Default | Meaning |
 |-|-|-|-|
@@ -84,8 +103,9 @@ One supply temperature is held all day, and each period gets the plan that `--su
 alone. Every tenth is tried, from the chilled water's to the warmest period's outdoors, or the top
 of the comfort range if that's higher. Of those at which every period has a plan, the winner has the
 fewest rooms missed, then is nearest the range, then has least reheating, then least electricity,
-and then is coldest. Each period counts by its hours. `--supply` holds the temperature that you
-give, and `--reset` instead gives each period its own best.
+and then is coldest. Each period counts by its hours, so misses are counted in room-hours, and two
+rooms for an hour beat one for three. `--supply` holds the temperature that you give, and `--reset`
+instead gives each period its own best. The report of `tmp/dry-air examples/day.json` begins:
 
     Hold the supply at 13.1 °C off the coil all day.
 
@@ -98,7 +118,8 @@ give, and `--reset` instead gives each period its own best.
 
 One short period can spoil a held day, by ruling out the temperatures that suit the rest. So with
 neither option, a line comes directly under the first if `--reset` would miss fewer room-hours, or
-use under nine tenths of the electricity, going by the totals as they're printed:
+use under nine tenths of the electricity, going by the totals as they're printed. The example has
+no such line, but `tmp/dry-air test/reports/no_reheater.json` prints this one:
 
     With --reset: 0.0 room-hours missed rather than 1.5, and 27.05 kWh rather than 29.06.
 
@@ -124,9 +145,34 @@ school gives it none. A period that shuts a room with pupils in it, or shuts eve
 input, and is named. A shut room loses its `extra_fresh_air_lps` with no warning, so leave open one
 that needs that air for fumes.
 
+## How the search works
+The search tries each supply temperature, a tenth of a degree apart, with each whole percentage of
+outdoor air (src/search.stet). For each pair it chooses the rooms' airflows
+(src/setting_search.stet), and solves the loop of return air, mixing, condensation and supply
+(src/circuit.stet). If the coil can't cool all the air that the rooms want, it rations the air, to
+the litre: first to keep rooms to 60 °C, and then to make as many comfortable as it can
+(src/rationing.stet). Last, it moves the best plan's dampers one at a time, and trades air between
+two rooms, while that helps (src/polishing.stet).
+
+A better plan than the reported one can exist, even with fewer rooms missed.
+- A room's airflow is tried in steps of 2%, and to the litre only around the best step. So a narrow
+  band of better airflows elsewhere can be missed.
+- More air to one room can dry the supply for the others. That's only tried on the best plan, one
+  damper or one trade at a time, for at most 2,000 moves. So a plan that needs it at another
+  setting, or needs several dampers moved at once, can be missed. It matters most with few rows and
+  a warm `--supply`, or with many alike rooms.
+- A supply that's warmer than outdoors is refused if it fails both on the least air and on the most,
+  though some mix of the two might hold it. If only the most holds it, the plan can keep more air
+  than suits a room.
+- When air is rationed, two ways of picking the rooms to make comfortable are compared, and not all.
+  Both count litres, though with return air a litre can cost the coil more in one room than another.
+
 ## What's proved, and what's only tested
-Proved, for every run that isn't stopped by one of the checks further down. In a day, what's said of
-a plan and its tables holds for each period, at its own supply temperature.
+`stet prove --thorough` checks the proofs, and `stet test --thorough --scripts` runs the tests.
+
+### Proved
+These rules are proved for every run that isn't stopped by one of the checks further down. In a day,
+what's said of a plan and its tables holds for each period, at its own supply temperature.
 - **Fresh air.** In every plan, each room gets at least its pupils' allowance, through a duct that's
   big enough. The figure under "Fresh L/s" is never below the allowance, or above what the room gets.
 - **Saturation.** No air in the model has a higher vapor pressure than the saturation formula
@@ -171,32 +217,23 @@ In the printed report, the proofs cover the table of rooms, each "RH %", each "w
 which rooms are listed. The rest is only tested: the lines that give the supply, every other figure
 and table, the faults and hours on a listed room's line, the "Shut:" line, and lining up the columns.
 
-Checked on every run, with a panic if one fails: that the coil reaches the supply temperature, that
-the loop closes, and that the air's temperature, moisture and saturation pressure are numbers in a
-sane range.
+### Checked on every run
+The program checks that the coil reaches the supply temperature, that the loop closes, and that the
+air's temperature, moisture and saturation pressure are numbers in a sane range. It stops with a
+panic if one of these fails.
 
-Only tested:
-- That heat and water balance over the whole school, and that a row is wet just when it's below the
-  air's dew point.
-- That the plans tried include a good one, and that a supply which is refused as too cold has no
-  plan. Both are compared with brute force on schools of one or two rooms, with coils that are big
-  enough and too small.
-- That the coil's last litres go to keep rooms to 60 °C, and then to make them comfortable. That's
-  tried on drawn schools, with a coil that can only just do so.
-- That the rooms' order changes no bit of a plan. That's tried on drawn schools, with twin rooms.
-- How far outside its range a room is, which decides between plans that miss as many rooms.
-- Reading the command line and the file, and working out the water and electricity.
-- In a day: a refused period's reason, and that no temperature above the stated top is tried.
-
-A better plan than the reported one can exist, even with fewer rooms missed.
-- A room's airflow is tried in steps of 2%, and to the litre only around the best step. So a narrow
-  band of better airflows elsewhere can be missed.
-- More air to one room can dry the supply for the others. That's only tried on the best plan, one
-  damper or one trade at a time, for at most 2,000 moves. So a plan that needs it at another
-  setting, or needs several dampers moved at once, can be missed. It matters most with few rows and
-  a warm `--supply`, or with many alike rooms.
-- A supply that's warmer than outdoors is refused if it fails both on the least air and on the most,
-  though some mix of the two might hold it. If only the most holds it, the plan can keep more air
-  than suits a room.
-- When air is rationed, two ways of picking the rooms to make comfortable are compared, and not all.
-  Both count litres, though with return air a litre can cost the coil more in one room than another.
+### Only tested
+- Heat and water balance over the whole school, and a row is wet just when it's below the air's dew
+  point.
+- The plans tried include a good one, and a supply that's refused as too cold has no plan. Both are
+  compared with brute force on schools of one or two rooms, with coils that are big enough and too
+  small.
+- The coil's last litres go to keep rooms to 60 °C, and then to make them comfortable. That's tried
+  on drawn schools, with a coil that can only just do so.
+- The rooms' order changes no bit of a plan. That's tried on drawn schools, with twin rooms.
+- How far a room is outside its range is measured rightly. That decides between plans that miss as
+  many rooms.
+- The command line and the file are read rightly, and the water and electricity are worked out
+  rightly.
+- In a day, a refused period is given the right reason, and no temperature above the stated top is
+  tried.
